@@ -1,0 +1,20 @@
+# Notes
+
+## Open questions
+- **Is the final row one of the child's, or an extra one?** An extra row would alter a drawing that
+  is already a maze, so it's the child's: the caller gives its last row to `finish` and not to
+  `push`. A caller whose child has just stopped gives `finish` a blank row.
+- **Who draws the way in and the way out?** The child does. The top and bottom edges print as
+  drawn, with any number of gaps or none, and a route never goes outside the maze. The left and
+  right edges are always walls.
+- **How far does "where it can" go for favorite walls?** As far as the row in hand. A row prints as
+  soon as it's pushed, so no wall is opened in advance for a favorite that hasn't been drawn yet.
+
+## What must always hold
+1. The finished maze has exactly one route between any two cells.
+2. A row that has been printed never changes.
+3. A drawing that is already such a maze comes through untouched.
+4. Every wall that was altered is listed and marked, and nothing else is.
+5. No more walls are altered than have to be.
+6. A favorite wall is only opened if no ordinary wall in its row would do.
+7. A row that is refused does no harm: we can fix it and carry on.
