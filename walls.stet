@@ -1,0 +1,48 @@
+// The walls of one row of a maze, and the ways in which they can be altered.
+
+// What stands between two cells. A `favorite` is a wall that the child wants to keep.
+pub type Wall = open | plain | favorite
+
+// Each cell has a `floor` below it, and each but the last has a `side` to its right.
+pub type Place = side | floor
+
+// Where a wall is in its row. Columns count from 0, on the left.
+pub data Spot { place: Place, column: Size }
+
+// The walls of one row, from left to right.
+pub data Row { sides: List<Wall>, floors: List<Wall> } where sides.size + 1 == floors.size
+
+// One wall that isn't printed as it was drawn.
+pub data Change { spot: Spot, drawn: Wall, printed: Wall }
+
+pub fn Row.width(self) -> Size { @floors.size }
+
+pub fn Row.at(self, spot: Spot) -> Wall {
+  match spot.place {
+    :side => @sides[spot.column]
+    :floor => @floors[spot.column]
+  }
+}
+
+// Lists the walls that differ: first the sides and then the floors, each from left to right.
+pub fn changes(drawn: Row, printed: Row) -> List<Change> {
+  require drawn.width() == printed.width()
+
+  var found = List<Change>()
+  for spot in spots(drawn.width()) {
+    if drawn.at(spot) != printed.at(spot) {
+      found.push(Change { spot, drawn: drawn.at(spot), printed: printed.at(spot) })
+    }
+  }
+
+  found
+}
+
+// Every spot in a row of this width.
+pub fn spots(width: Size) -> List<Spot> {
+  require width >= 1
+
+  sides = List.filled_by(width - 1, column => Spot { place: :side, column })
+  floors = List.filled_by(width, column => Spot { place: :floor, column })
+  sides + floors
+}
