@@ -1,1 +1,69 @@
 // Mends a maze one row at a time, so that it can be printed while it's still being drawn.
+//
+// Start with `Mender.new`, give each row to `push`, and give the last one to `finish`.
+import ./mending
+import ./paper
+import ./regions { Regions, Width }
+import ./walls { Change, Row, Wall }
+
+// Why a call was refused. A refused call changes nothing.
+pub type Problem =
+  // A maze has to be from 1 to 2^32 cells wide.
+  | bad_width
+  // A row needs a floor for each cell of the top edge, and one side fewer.
+  | row_does_not_fit
+  // The last row has already been printed.
+  | already_finished
+
+// A row that's ready to print. Nothing that's drawn later can change it.
+pub data MendedRow {
+  // Rows count from 0, at the top.
+  number: Size,
+  walls: Row,
+  // Every wall that was altered: first the sides and then the floors, each from left to right.
+  changes: List<Change>,
+  // Lines of ASCII for the printer, with the changes marked. Row 0's begin with the top edge.
+  text: Text,
+}
+
+// One maze that's being drawn. It takes the same memory however many rows have been printed.
+pub type Mender {
+  top: List<Wall>,
+  regions: Regions,
+  row_count: Size = 0,
+  is_finished: Bool = false,
+}
+
+// Starts a maze with this top edge, which has a wall for each column. Leave a gap for the way in.
+export fn Mender.new(top: [Wall]) -> Mender fails Problem {
+  width = Width.of(top.size) else fail :bad_width
+  Mender { top: copy top, regions: Regions.new(width) }
+}
+
+// Mends a row that has more rows to come below it. `sides` are the walls between its cells and
+// `floors` are the walls under them, both from left to right.
+export fn Mender.push(edit self, sides: [Wall], floors: [Wall]) -> MendedRow fails Problem {
+  @add_row(sides, floors, is_last: false)
+}
+
+// Mends the last row, so that it ties the whole maze together. Its floors are the bottom edge,
+// which is printed as drawn. Leave a gap for the way out.
+export fn Mender.finish(edit self, sides: [Wall], floors: [Wall]) -> MendedRow fails Problem {
+  @add_row(sides, floors, is_last: true)
+}
+
+fn Mender.add_row(edit self, sides: [Wall], floors: [Wall], is_last: Bool) -> MendedRow
+    fails Problem {
+  if @is_finished { fail :already_finished }
+  if floors.size != @top.size or sides.size + 1 != floors.size { fail :row_does_not_fit }
+
+  number = @row_count
+  drawn = Row { sides: copy sides, floors: copy floors }
+  printed = mending.mend(edit @regions, drawn, number, is_last)
+  if is_last { @is_finished = true } else { @regions.descend(printed.floors) }
+  @row_count += 1
+
+  var text = if number == 0 { paper.edge_text(@top) } else { "" }
+  text.add(paper.row_text(drawn, printed))
+  MendedRow { number, changes: walls.changes(drawn, printed), walls: printed, text }
+}
