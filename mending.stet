@@ -6,6 +6,8 @@ import ./walls { Row, Spot, Wall }
 // Returns the row as it should be printed, and adds its passages to `regions`. Each region is left
 // with a way down, or in the last row, they're all joined into one.
 pub fn mend(edit regions: Regions, drawn: Row, row_number: Size, is_last: Bool) -> Row {
+  require drawn.width() == regions.width()
+
   var row = copy drawn
   close_loops(edit regions, edit row)
 
