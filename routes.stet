@@ -34,8 +34,12 @@ pub spec fn has_no_loop(passages: [Passage]) -> Bool {
 
 // The cells go from `start` to `end`, and none comes twice.
 pub spec fn runs_between(cells: [Cell], start: Cell, end: Cell) -> Bool {
-  cells.size > 0 and cells[0] == start and cells[cells.size - 1] == end
-    and every j in 0..cells.size { every i in 0..j { cells[i] != cells[j] } }
+  cells.size > 0
+    and cells[0] == start
+    and cells[cells.size - 1] == end
+    and every j in 0..cells.size {
+      every i in 0..j { cells[i] != cells[j] }
+    }
 }
 
 pub spec fn follows(passages: [Passage], cells: [Cell]) -> Bool {
@@ -110,7 +114,8 @@ proof fn a_route_splits(earlier: [Passage], last: Passage, cells: [Cell], at: In
   require 1 <= at < cells.size and links([last], cells[at - 1], cells[at])
   require follows(earlier + [last], cells) and runs_between(cells, cells[0], cells[cells.size - 1])
   claim follows(earlier, cells[..at]) and runs_between(cells[..at], cells[0], cells[at - 1])
-  claim follows(earlier, cells[at..]) and runs_between(cells[at..], cells[at], cells[cells.size - 1])
+  claim follows(earlier, cells[at..])
+    and runs_between(cells[at..], cells[at], cells[cells.size - 1])
 
   prove every i in 1..cells.size { i == at or not links([last], cells[i - 1], cells[i]) }
   prove every i in 1..cells.size { i == at or links(earlier, cells[i - 1], cells[i]) }
@@ -124,6 +129,7 @@ pub proof fn no_other_route(passages: [Passage], cells: [Cell], start: Cell, end
   if passages.last() is some(last) {
     earlier = passages[..passages.size - 1]
     prove passages == earlier + [last]
+
     // The route either crosses the newest passage somewhere, or it was there before.
     prove every at in 1..cells.size {
       if links([last], cells[at - 1], cells[at]) { cells == route(passages, start, end) }
