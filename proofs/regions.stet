@@ -1,0 +1,90 @@
+// How adding passages changes the regions of the whole maze.
+part of regions
+
+proof fn one_more_passage(passages: [Passage], last: Passage, row: Int, width: Int) {
+  claim every cell: Cell {
+    region(passages + [last], cell)
+      == if connects(passages, cell, last.to) {
+        region(passages, last.from)
+      } else {
+        region(passages, cell)
+      }
+  }
+
+  claim every cell: Cell {
+    if reaches_row(passages, cell, row, width) { reaches_row(passages + [last], cell, row, width) }
+  }
+}
+
+spec fn with_floors(passages: [Passage], row: Int, floors: [Wall]) -> [Passage] {
+  floor = floors.last() else return passages
+  earlier = with_floors(passages, row, floors[..floors.size - 1])
+  if floor == :open { earlier + [down(row, floors.size - 1)] } else { earlier }
+}
+
+spec fn is_under_gap(cell: Cell, row: Int, floors: [Wall]) -> Bool {
+  cell.row == row + 1 and 0 <= cell.column < floors.size and floors[cell.column] == :open
+}
+
+proof fn later_cells_are_alone(passages: [Passage], row: Int) {
+  require ends_by(passages, row)
+  claim every cell: Cell {
+    if cell.row > row { region(passages, cell) == cell } else { region(passages, cell).row <= row }
+  }
+
+  if passages.size > 0 { later_cells_are_alone(passages[..passages.size - 1], row) }
+}
+
+// A cell under an open floor joins the region above it, and no other cell's region changes.
+proof fn floors_extend_regions(passages: [Passage], row: Int, floors: [Wall]) {
+  require has_no_loop(passages), ends_by(passages, row)
+
+  spec all = with_floors(passages, row, floors)
+  claim has_no_loop(all) and ends_by(all, row + 1)
+  claim every passage: Passage {
+    all.has(passage) == (passages.has(passage) or is_floor_gap(floors, row, passage))
+  }
+
+  claim every cell: Cell {
+    region(all, cell)
+      == if is_under_gap(cell, row, floors) {
+        region(passages, Cell { row, column: cell.column })
+      } else {
+        region(passages, cell)
+      }
+  }
+
+  claim every cell: Cell {
+    if cell.row > row { region(passages, cell) == cell } else { region(passages, cell).row <= row }
+  }
+
+  later_cells_are_alone(passages, row)
+  if floors.size > 0 {
+    rest = floors[..floors.size - 1]
+    floors_extend_regions(passages, row, rest)
+    one_more_passage(with_floors(passages, row, rest), down(row, rest.size), row, 0)
+  }
+}
+
+proof fn floors_keep_cells_reachable(passages: [Passage], row: Int, floors: [Wall]) {
+  require has_no_loop(passages), ends_by(passages, row)
+  require every column in 0..floors.size {
+    any gap in 0..floors.size {
+      floors[gap] == :open and connects(passages, Cell { row, column: gap }, Cell { row, column })
+    }
+  }
+
+  claim every cell: Cell {
+    if cell.row <= row and reaches_row(passages, cell, row, floors.size) {
+      reaches_row(with_floors(passages, row, floors), cell, row + 1, floors.size)
+    }
+  }
+
+  floors_extend_regions(passages, row, floors)
+  prove every gap in 0..floors.size {
+    if floors[gap] == :open {
+      region(with_floors(passages, row, floors), Cell { row: row + 1, column: gap })
+        == region(passages, Cell { row, column: gap })
+    }
+  }
+}
