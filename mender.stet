@@ -1,9 +1,13 @@
 // Mends a maze one row at a time, so that it can be printed while it's still being drawn.
 //
 // Start with `Mender.new`, give each row to `push`, and give the last one to `finish`.
+part proofs/mender
+
+import ./maze { has_gap, is_perfect, is_side_gap }
 import ./mending
 import ./paper
 import ./regions { Regions, Width }
+import ./routes { Cell, Passage }
 import ./walls { Change, Row, Wall }
 
 // Why a call was refused. A refused call changes nothing.
@@ -30,12 +34,19 @@ pub data MendedRow {
 pub type Mender {
   top: List<Wall>,
   regions: Regions,
-  row_count: Size = 0,
   is_finished: Bool = false,
+  // The rows that have been returned. Only the proofs have this.
+  printed: ProofOnly<List<Row>> = proof_only([]),
 }
+  // The finished maze has exactly one route between any two cells.
+  claim if @is_finished { is_perfect(@printed) }
+  claim @regions.width() == @top.size and every row in @printed { row.width() == @top.size }
+  claim if not @is_finished { remembers(@regions, @printed) }
 
 // Starts a maze with this top edge, which has a wall for each column. Leave a gap for the way in.
 export fn Mender.new(top: [Wall]) -> Mender fails Problem {
+  claim if succeeds { result.printed.is_empty() and not result.is_finished }
+
   width = Width.of(top.size) else fail :bad_width
   Mender { top: copy top, regions: Regions.new(width) }
 }
@@ -43,25 +54,43 @@ export fn Mender.new(top: [Wall]) -> Mender fails Problem {
 // Mends a row that has more rows to come below it. `sides` are the walls between its cells and
 // `floors` are the walls under them, both from left to right.
 export fn Mender.push(edit self, sides: [Wall], floors: [Wall]) -> MendedRow fails Problem {
+  claim if succeeds {
+    @printed == old @printed + [result.walls] and not @is_finished
+  }
+
   @add_row(sides, floors, is_last: false)
 }
 
 // Mends the last row, so that it ties the whole maze together. Its floors are the bottom edge,
 // which is printed as drawn. Leave a gap for the way out.
 export fn Mender.finish(edit self, sides: [Wall], floors: [Wall]) -> MendedRow fails Problem {
+  claim if succeeds { @printed == old @printed + [result.walls] and @is_finished }
+
   @add_row(sides, floors, is_last: true)
 }
 
 fn Mender.add_row(edit self, sides: [Wall], floors: [Wall], is_last: Bool) -> MendedRow
     fails Problem {
+  claim if succeeds {
+    @printed == old @printed + [result.walls] and @is_finished == is_last
+  }
+
   if @is_finished { fail :already_finished }
   if floors.size != @top.size or sides.size + 1 != floors.size { fail :row_does_not_fit }
 
-  number = @row_count
+  number = @regions.row
   drawn = Row { sides: copy sides, floors: copy floors }
-  printed = mending.mend(edit @regions, drawn, number, is_last)
-  if is_last { @is_finished = true } else { @regions.descend(printed.floors) }
-  @row_count += 1
+  spec above = @regions
+  printed = mending.mend(edit @regions, drawn, seed: number, is_last: is_last)
+  if is_last {
+    proof last_row_makes_a_tree(@printed, printed, above, @regions)
+    @is_finished = true
+  } else {
+    proof one_more_row(@printed, printed)
+    @regions.descend(printed.floors)
+  }
+
+  @printed = proof_only(@printed + [printed])
 
   var text = if number == 0 { paper.edge_text(@top) } else { "" }
   text.add(paper.row_text(drawn, printed))

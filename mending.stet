@@ -1,13 +1,37 @@
 // Decides which walls of one row to close and which to open.
+part proofs/mending
+
 import random
+import ./maze { is_side_gap }
 import ./regions { Regions }
-import ./walls { Row, Spot, Wall }
+import ./routes { Passage }
+import ./walls { Row, Spot, Wall, fits, lists_every_spot }
+
+// The passages of `regions` are those of `start`, and this row's open sides.
+pub spec fn has_added_sides(regions: Regions, start: Regions, row: Row) -> Bool {
+  regions.row == start.row
+    and regions.width() == start.width()
+    and row.width() == start.width()
+    and every passage: Passage {
+      regions.passages.has(passage)
+        == (start.passages.has(passage) or is_side_gap(row.sides, start.row, passage))
+    }
+}
 
 // Returns the row as it should be printed, and adds its passages to `regions`. Each region is left
 // with a way down, or in the last row, they're all joined into one.
-pub fn mend(edit regions: Regions, drawn: Row, row_number: Size, is_last: Bool) -> Row {
+pub fn mend(edit regions: Regions, drawn: Row, seed: Int, is_last: Bool) -> Row {
   require drawn.width() == regions.width()
+  proved require regions.has_no_way_down()
+  claim has_added_sides(regions, old regions, result)
+  claim if is_last {
+    result.floors == drawn.floors
+      and every column in 0..drawn.width() { regions.root(column) == regions.root(0) }
+  } else {
+    every column in 0..drawn.width() { regions.has_gap(result.floors, column) }
+  }
 
+  spec start = regions
   var row = copy drawn
   close_loops(edit regions, edit row)
 
@@ -16,28 +40,78 @@ pub fn mend(edit regions: Regions, drawn: Row, row_number: Size, is_last: Bool) 
 
   // This is Kruskal's algorithm, with favorites as the dearer walls, so it opens the fewest of
   // them.
-  order = scattered_spots(row.width(), row_number)
-  open_where_needed(edit regions, edit row, order, :plain, is_last)
-  open_where_needed(edit regions, edit row, order, :favorite, is_last)
+  order = scattered_spots(row.width(), seed)
+  open_where_needed(edit regions, edit row, order, :plain, is_last, proof_only(start))
+  open_where_needed(edit regions, edit row, order, :favorite, is_last, proof_only(start))
+  prove every column in 0..row.sides.size {
+    is_settled(regions, Spot { place: :side, column }, is_last)
+  }
+
+  prove every column in 0..row.floors.size {
+    is_settled(regions, Spot { place: :floor, column }, is_last)
+  }
+
+  proof if is_last { neighbors_make_one_region(regions) }
   row
 }
 
 fn close_loops(edit regions: Regions, edit row: Row) {
+  proved require row.width() == regions.width() and regions.has_no_way_down()
+  claim has_added_sides(regions, old regions, row) and regions.has_no_way_down()
+  claim row.floors == old row.floors
+  claim every column in 0..row.sides.size {
+    if row.sides[column] == :open { is_joined(regions, column) }
+  }
+
   for column in 0..row.sides.size {
+    invariant regions.row == old regions.row and regions.width() == (old regions).width()
+    invariant regions.has_no_way_down() and row.floors == old row.floors
+    invariant every passage: Passage {
+      regions.passages.has(passage)
+        == ((old regions).passages.has(passage)
+          or (passage.from.column < column and is_side_gap(row.sides, regions.row, passage)))
+    }
+
+    invariant every done in 0..column {
+      if row.sides[done] == :open { is_joined(regions, done) }
+    }
+
     if row.sides[column] == :open and not regions.join(column) { row.sides[column] = :plain }
   }
 }
 
 fn note_ways_down(edit regions: Regions, floors: [Wall]) {
+  proved require floors.size == regions.width() and regions.has_no_way_down()
+  claim regions.has_same_passages(old regions)
+  claim every column in 0..floors.size {
+    if regions.goes_down(column) { regions.has_gap(floors, column) }
+  }
+
+  claim every column in 0..floors.size {
+    if floors[column] == :open { regions.goes_down(column) }
+  }
+
   for column, floor in floors {
+    invariant regions.has_same_passages(old regions)
+    invariant every other in 0..floors.size {
+      if regions.goes_down(other) { (old regions).has_gap(floors, other) }
+    }
+
+    invariant every done in 0..column {
+      if floors[done] == :open { regions.goes_down(done) }
+    }
+
     if floor == :open { regions.add_way_down(column) }
   }
 }
 
 // The order in which to try walls that are equally good. From left to right would carve the same
-// straight corridors in every row. The seed is fixed, so a drawing is always mended the same way.
-fn scattered_spots(width: Size, row_number: Size) -> List<Spot> {
-  var spots = walls.spots(width), shuffler = random.new(row_number)
+// straight corridors in every row. The same seed always gives the same order.
+fn scattered_spots(width: Size, seed: Int) -> List<Spot> {
+  require width >= 1
+  claim lists_every_spot(result, width)
+
+  var spots = walls.spots(width), shuffler = random.new(seed)
   shuffler.shuffle(edit spots)
   spots
 }
@@ -49,23 +123,63 @@ fn open_where_needed(
   order: [Spot],
   kind: Wall,
   is_last: Bool,
+  start: ProofOnly<Regions>,
 ) {
-  for spot in order {
+  proved require is_draft(regions, row, is_last) and has_added_sides(regions, start, row)
+  proved require lists_every_spot(order, row.width())
+  claim is_draft(regions, row, is_last) and has_added_sides(regions, start, row)
+  claim only_opens(regions, row, old regions, old row, is_last)
+  claim every spot in order {
+    if row.at(spot) == kind { is_settled(regions, spot, is_last) }
+  }
+
+  for at, spot in order {
+    invariant is_draft(regions, row, is_last) and has_added_sides(regions, start, row)
+    invariant only_opens(regions, row, old regions, old row, is_last)
+    invariant every done in 0..at {
+      if row.at(order[done]) == kind { is_settled(regions, order[done], is_last) }
+    }
+
     if row.at(spot) != kind { continue }
     match spot.place {
-      :side => open_side_if_needed(edit regions, edit row, spot.column)
-      :floor => if not is_last { open_floor_if_needed(edit regions, edit row, spot.column) }
+      :side => open_side_if_needed(edit regions, edit row, spot.column, proof_only(is_last), start)
+      :floor => if not is_last {
+        open_floor_if_needed(edit regions, edit row, spot.column, start)
+      }
     }
   }
 }
 
-fn open_side_if_needed(edit regions: Regions, edit row: Row, column: Size) {
+fn open_side_if_needed(
+  edit regions: Regions,
+  edit row: Row,
+  column: Size,
+  is_last: ProofOnly<Bool>,
+  start: ProofOnly<Regions>,
+) {
+  proved require column < row.sides.size
+  proved require is_draft(regions, row, is_last) and has_added_sides(regions, start, row)
+  claim is_draft(regions, row, is_last) and has_added_sides(regions, start, row)
+  claim only_opens(regions, row, old regions, old row, is_last)
+  claim if is_last { is_joined(regions, column) }
+
   // Two regions that both go on can still meet further down, in the child's own way.
   if regions.has_way_down(column) and regions.has_way_down(column + 1) { return }
   if regions.join(column) { row.sides[column] = :open }
 }
 
-fn open_floor_if_needed(edit regions: Regions, edit row: Row, column: Size) {
+fn open_floor_if_needed(
+  edit regions: Regions,
+  edit row: Row,
+  column: Size,
+  start: ProofOnly<Regions>,
+) {
+  proved require column < row.floors.size
+  proved require is_draft(regions, row, false) and has_added_sides(regions, start, row)
+  claim is_draft(regions, row, false) and has_added_sides(regions, start, row)
+  claim only_opens(regions, row, old regions, old row, false)
+  claim regions.goes_down(column)
+
   if regions.has_way_down(column) { return }
   regions.add_way_down(column)
   row.floors[column] = :open

@@ -49,6 +49,10 @@ pub spec fn Regions.root(self, column: Int) -> Int { @columns.smallest_in_set(co
 
 pub spec fn Regions.goes_down(self, column: Int) -> Bool { @ways_down.get(@root(column)) == true }
 
+pub spec fn Regions.has_no_way_down(self) -> Bool {
+  every column in 0..@width() { not @goes_down(column) }
+}
+
 // One of these floors is open, and is in this column's region.
 pub spec fn Regions.has_gap(self, floors: [Wall], column: Int) -> Bool {
   any gap in 0..floors.size { floors[gap] == :open and @root(gap) == @root(column) }
@@ -64,7 +68,7 @@ pub spec fn Regions.has_same_passages(self, other: Regions) -> Bool {
 // A row in which each cell is a region of its own.
 pub fn Regions.new(width: Width) -> Regions {
   claim result.row == 0 and result.width() == width and result.passages.is_empty()
-  claim every column in 0..width { not result.goes_down(column) }
+  claim result.has_no_way_down()
 
   Regions { columns: graph.UnionFind.new(), ways_down: List.filled(width, false) }
 }
@@ -126,7 +130,7 @@ pub fn Regions.descend(edit self, floors: [Wall]) {
       == (before.passages.has(passage) or is_floor_gap(floors, before.row, passage))
   }
 
-  claim every column in 0..@width() { not @goes_down(column) }
+  claim @has_no_way_down()
 
   @columns = columns_below(@columns.labels(floors.size), floors)
   @ways_down = List.filled(floors.size, false)

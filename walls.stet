@@ -41,8 +41,23 @@ pub fn changes(drawn: Row, printed: Row) -> List<Change> {
 // Every spot in a row of this width.
 pub fn spots(width: Size) -> List<Spot> {
   require width >= 1
+  claim lists_every_spot(result, width)
 
   sides = List.filled_by(width - 1, column => Spot { place: :side, column })
   floors = List.filled_by(width, column => Spot { place: :floor, column })
+  prove every spot: Spot {
+    if fits(spot, width) {
+      spot == if spot.place == :side { sides[spot.column] } else { floors[spot.column] }
+    }
+  }
+
   sides + floors
+}
+
+pub spec fn fits(spot: Spot, width: Int) -> Bool {
+  spot.column < if spot.place == :side { width - 1 } else { width }
+}
+
+pub spec fn lists_every_spot(spots: [Spot], width: Int) -> Bool {
+  every spot: Spot { spots.has(spot) == fits(spot, width) }
 }
