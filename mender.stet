@@ -1,6 +1,8 @@
 // Mends a maze one row at a time, so that it can be printed while it's still being drawn.
 //
 // Start with `Mender.new`, give each row to `push`, and give the last one to `finish`.
+must only panic explicitly
+
 part proofs/mender
 
 import ./maze { has_gap, is_perfect, is_side_gap }
@@ -8,7 +10,7 @@ import ./mending
 import ./paper
 import ./regions { Regions, Width }
 import ./routes { Cell, Passage }
-import ./walls { Change, Row, Wall }
+import ./walls { Change, Row, Wall, lists_changes }
 
 // Why a call was refused. A refused call changes nothing.
 pub type Problem =
@@ -45,7 +47,10 @@ pub type Mender {
 
 // Starts a maze with this top edge, which has a wall for each column. Leave a gap for the way in.
 export fn Mender.new(top: [Wall]) -> Mender fails Problem {
-  claim if succeeds { result.printed.is_empty() and not result.is_finished }
+  claim succeeds == (1 <= top.size <= 1 << 32)
+  claim if succeeds {
+    result.top == top and result.printed.is_empty() and not result.is_finished
+  }
 
   width = Width.of(top.size) else fail :bad_width
   Mender { top: copy top, regions: Regions.new(width) }
@@ -58,6 +63,10 @@ export fn Mender.push(edit self, sides: [Wall], floors: [Wall]) -> MendedRow fai
     @printed == old @printed + [result.walls] and not @is_finished
   }
 
+  claim succeeds == (old self).accepts(sides, floors)
+  claim if fails { identical(self, old self) }
+  claim if succeeds { lists_changes(result.changes, sides, floors, result.walls) }
+
   @add_row(sides, floors, is_last: false)
 }
 
@@ -65,8 +74,16 @@ export fn Mender.push(edit self, sides: [Wall], floors: [Wall]) -> MendedRow fai
 // which is printed as drawn. Leave a gap for the way out.
 export fn Mender.finish(edit self, sides: [Wall], floors: [Wall]) -> MendedRow fails Problem {
   claim if succeeds { @printed == old @printed + [result.walls] and @is_finished }
+  claim succeeds == (old self).accepts(sides, floors)
+  claim if fails { identical(self, old self) }
+  claim if succeeds { lists_changes(result.changes, sides, floors, result.walls) }
+  claim if succeeds { result.walls.floors == floors }
 
   @add_row(sides, floors, is_last: true)
+}
+
+spec fn Mender.accepts(self, sides: [Wall], floors: [Wall]) -> Bool {
+  not @is_finished and floors.size == @top.size and sides.size == @top.size - 1
 }
 
 fn Mender.add_row(edit self, sides: [Wall], floors: [Wall], is_last: Bool) -> MendedRow
@@ -74,6 +91,11 @@ fn Mender.add_row(edit self, sides: [Wall], floors: [Wall], is_last: Bool) -> Me
   claim if succeeds {
     @printed == old @printed + [result.walls] and @is_finished == is_last
   }
+
+  claim succeeds == (old self).accepts(sides, floors)
+  claim if fails { identical(self, old self) }
+  claim if succeeds { lists_changes(result.changes, sides, floors, result.walls) }
+  claim if succeeds and is_last { result.walls.floors == floors }
 
   if @is_finished { fail :already_finished }
   if floors.size != @top.size or sides.size + 1 != floors.size { fail :row_does_not_fit }

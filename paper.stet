@@ -25,16 +25,22 @@ pub fn edge_text(edge: [Wall]) -> Text { floor_line(edge, edge) }
 
 // Two lines: the cells with the sides between them, and then their floors.
 pub fn row_text(drawn: Row, printed: Row) -> Text {
+  require drawn.width() == printed.width()
+
   side_line(drawn.sides, printed.sides) + floor_line(drawn.floors, printed.floors)
 }
 
 fn side_line(drawn: [Wall], printed: [Wall]) -> Text {
+  require drawn.size == printed.size
+
   var line = "|  "
   for column, wall in printed { line.add("{mark(drawn[column], wall).side}  ") }
   line + "|\n"
 }
 
 fn floor_line(drawn: [Wall], printed: [Wall]) -> Text {
+  require drawn.size == printed.size
+
   var line = "+"
   for column, wall in printed { line.add("{mark(drawn[column], wall).floor}+") }
   line + "\n"

@@ -18,6 +18,9 @@ pub data Change { spot: Spot, drawn: Wall, printed: Wall }
 pub fn Row.width(self) -> Size { @floors.size }
 
 pub fn Row.at(self, spot: Spot) -> Wall {
+  proved require fits(spot, @width())
+  claim result == wall_at(@sides, @floors, spot)
+
   match spot.place {
     :side => @sides[spot.column]
     :floor => @floors[spot.column]
@@ -27,9 +30,19 @@ pub fn Row.at(self, spot: Spot) -> Wall {
 // Lists the walls that differ: first the sides and then the floors, each from left to right.
 pub fn changes(drawn: Row, printed: Row) -> List<Change> {
   require drawn.width() == printed.width()
+  claim lists_changes(result, drawn.sides, drawn.floors, printed)
 
   var found = List<Change>()
-  for spot in spots(drawn.width()) {
+  all = spots(drawn.width())
+  for at, spot in all {
+    invariant every change in found { is_true_change(change, drawn.sides, drawn.floors, printed) }
+    invariant every done in 0..at {
+      if wall_at(drawn.sides, drawn.floors, all[done])
+          != wall_at(printed.sides, printed.floors, all[done]) {
+        any change in found { change.spot == all[done] }
+      }
+    }
+
     if drawn.at(spot) != printed.at(spot) {
       found.push(Change { spot, drawn: drawn.at(spot), printed: printed.at(spot) })
     }
@@ -60,4 +73,23 @@ pub spec fn fits(spot: Spot, width: Int) -> Bool {
 
 pub spec fn lists_every_spot(spots: [Spot], width: Int) -> Bool {
   every spot: Spot { spots.has(spot) == fits(spot, width) }
+}
+
+pub spec fn wall_at(sides: [Wall], floors: [Wall], spot: Spot) -> Wall? {
+  if spot.place == :side { sides.get(spot.column) } else { floors.get(spot.column) }
+}
+
+// The list has each wall that isn't printed as these sides and floors were drawn, and no other.
+pub spec fn lists_changes(listed: [Change], sides: [Wall], floors: [Wall], printed: Row) -> Bool {
+  (every change in listed { is_true_change(change, sides, floors, printed) }) and every spot: Spot {
+    if wall_at(sides, floors, spot) != wall_at(printed.sides, printed.floors, spot) {
+      any change in listed { change.spot == spot }
+    }
+  }
+}
+
+pub spec fn is_true_change(change: Change, sides: [Wall], floors: [Wall], printed: Row) -> Bool {
+  change.drawn != change.printed
+    and wall_at(sides, floors, change.spot) == change.drawn
+    and wall_at(printed.sides, printed.floors, change.spot) == change.printed
 }
