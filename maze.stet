@@ -1,5 +1,7 @@
 // What it means for rows of walls to be a maze with exactly one route between any two cells. These
 // definitions are only used by claims and proofs.
+part proofs/maze
+
 import ./routes { Cell, Passage, connects, follows, has_no_loop, route, runs_between }
 import ./walls { Row, Wall }
 
@@ -9,6 +11,13 @@ pub spec fn is_perfect(maze: [Row]) -> Bool {
       if has_cell(maze, start) and has_cell(maze, end) { has_one_route(maze, start, end) }
     }
   }
+}
+
+// A whole drawing, with any number of rows.
+pub spec data Drawing { rows: List<Row> }
+
+pub spec fn is_rectangle(maze: [Row], width: Int) -> Bool {
+  every row in maze { row.floors.size == width }
 }
 
 // A list of cells of any length. `every` over a bare List would leave out the very long ones.
@@ -64,41 +73,4 @@ pub spec fn across(row: Int, column: Int) -> Passage {
 
 pub spec fn down(row: Int, column: Int) -> Passage {
   Passage { from: Cell { row, column }, to: Cell { row: row + 1, column } }
-}
-
-// A maze is perfect if its passages can be listed so that none closes a loop, and they connect
-// every cell to one of them.
-pub proof fn a_tree_is_perfect(maze: [Row], passages: [Passage], root: Cell) {
-  require every passage: Passage { passages.has(passage) == has_passage(maze, passage) }
-  require has_no_loop(passages)
-  require every cell: Cell {
-    if has_cell(maze, cell) { connects(passages, cell, root) }
-  }
-
-  claim is_perfect(maze)
-
-  prove every start: Cell {
-    every end: Cell {
-      if has_cell(maze, start) and has_cell(maze, end) { has_one_route(maze, start, end) }
-    }
-  } by {
-    a_tree_has_one_route(maze, passages, start, end)
-  }
-}
-
-proof fn a_tree_has_one_route(maze: [Row], passages: [Passage], start: Cell, end: Cell) {
-  require every passage: Passage { passages.has(passage) == has_passage(maze, passage) }
-  require has_no_loop(passages), connects(passages, start, end)
-  claim has_one_route(maze, start, end)
-
-  routes.a_route_exists(passages, start, end)
-  prove is_route(maze, route(passages, start, end), start, end)
-  prove every other: Walk {
-    if is_route(maze, other.cells, start, end) { other.cells == route(passages, start, end) }
-  } by {
-    prove follows(passages, other.cells)
-    routes.no_other_route(passages, other.cells, start, end)
-  }
-
-  prove is_only_route(maze, Walk { cells: route(passages, start, end) }, start, end)
 }
