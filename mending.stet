@@ -31,27 +31,17 @@ pub fn mend(edit regions: Regions, drawn: Row, seed: Int, is_last: Bool) -> Row 
     every column in 0..drawn.width() { regions.has_gap(result.floors, column) }
   }
 
-  spec start = regions
   var row = copy drawn
   close_loops(edit regions, edit row)
 
   // The last row's floors are the maze's bottom edge, so a gap there leads to no other cell.
   if not is_last { note_ways_down(edit regions, row.floors) }
 
-  // This is Kruskal's algorithm, with favorites as the dearer walls, so it opens the fewest of
-  // them.
+  // As in Kruskal's algorithm, trying every plain wall first opens the fewest favorites.
   order = scattered_spots(row.width(), seed)
-  open_where_needed(edit regions, edit row, order, :plain, is_last, proof_only(start))
-  open_where_needed(edit regions, edit row, order, :favorite, is_last, proof_only(start))
-  prove every column in 0..row.sides.size {
-    is_settled(regions, Spot { place: :side, column }, is_last)
-  }
-
-  prove every column in 0..row.floors.size {
-    is_settled(regions, Spot { place: :floor, column }, is_last)
-  }
-
-  proof if is_last { neighbors_make_one_region(regions) }
+  open_walls(edit regions, edit row, order, :plain, is_last)
+  open_walls(edit regions, edit row, order, :favorite, is_last)
+  proof a_settled_row_is_mended(regions, row, is_last)
   row
 }
 
@@ -117,70 +107,40 @@ fn scattered_spots(width: Size, seed: Int) -> List<Spot> {
 }
 
 // Opens each wall of this kind that still shuts a region in when its turn comes.
-fn open_where_needed(
-  edit regions: Regions,
-  edit row: Row,
-  order: [Spot],
-  kind: Wall,
-  is_last: Bool,
-  start: ProofOnly<Regions>,
-) {
-  proved require is_draft(regions, row, is_last) and has_added_sides(regions, start, row)
-  proved require lists_every_spot(order, row.width())
-  claim is_draft(regions, row, is_last) and has_added_sides(regions, start, row)
-  claim only_opens(regions, row, old regions, old row, is_last)
+fn open_walls(edit regions: Regions, edit row: Row, order: [Spot], kind: Wall, is_last: Bool) {
+  proved require is_draft(regions, row, is_last) and lists_every_spot(order, row.width())
+  claim is_draft(regions, row, is_last) and only_opens(regions, row, old regions, old row, is_last)
   claim every spot in order {
     if row.at(spot) == kind { is_settled(regions, spot, is_last) }
   }
 
   for at, spot in order {
-    invariant is_draft(regions, row, is_last) and has_added_sides(regions, start, row)
+    invariant is_draft(regions, row, is_last)
     invariant only_opens(regions, row, old regions, old row, is_last)
     invariant every done in 0..at {
       if row.at(order[done]) == kind { is_settled(regions, order[done], is_last) }
     }
 
-    if row.at(spot) != kind { continue }
-    match spot.place {
-      :side => open_side_if_needed(edit regions, edit row, spot.column, proof_only(is_last), start)
-      :floor => if not is_last {
-        open_floor_if_needed(edit regions, edit row, spot.column, start)
-      }
-    }
+    if row.at(spot) == kind { open_if_needed(edit regions, edit row, spot, is_last) }
   }
 }
 
-fn open_side_if_needed(
-  edit regions: Regions,
-  edit row: Row,
-  column: Size,
-  is_last: ProofOnly<Bool>,
-  start: ProofOnly<Regions>,
-) {
-  proved require column < row.sides.size
-  proved require is_draft(regions, row, is_last) and has_added_sides(regions, start, row)
-  claim is_draft(regions, row, is_last) and has_added_sides(regions, start, row)
-  claim only_opens(regions, row, old regions, old row, is_last)
-  claim if is_last { is_joined(regions, column) }
+fn open_if_needed(edit regions: Regions, edit row: Row, spot: Spot, is_last: Bool) {
+  proved require is_draft(regions, row, is_last) and fits(spot, row.width())
+  claim is_draft(regions, row, is_last) and only_opens(regions, row, old regions, old row, is_last)
+  claim is_settled(regions, spot, is_last)
 
-  // Two regions that both go on can still meet further down, in the child's own way.
-  if regions.has_way_down(column) and regions.has_way_down(column + 1) { return }
-  if regions.join(column) { row.sides[column] = :open }
-}
-
-fn open_floor_if_needed(
-  edit regions: Regions,
-  edit row: Row,
-  column: Size,
-  start: ProofOnly<Regions>,
-) {
-  proved require column < row.floors.size
-  proved require is_draft(regions, row, false) and has_added_sides(regions, start, row)
-  claim is_draft(regions, row, false) and has_added_sides(regions, start, row)
-  claim only_opens(regions, row, old regions, old row, false)
-  claim regions.goes_down(column)
-
-  if regions.has_way_down(column) { return }
-  regions.add_way_down(column)
-  row.floors[column] = :open
+  column = spot.column
+  match spot.place {
+    :side => {
+      // Two regions that both go on can still meet further down, in the child's own way.
+      if regions.has_way_down(column) and regions.has_way_down(column + 1) { return }
+      if regions.join(column) { row.sides[column] = :open }
+    }
+    :floor => {
+      if is_last or regions.has_way_down(column) { return }
+      regions.add_way_down(column)
+      row.floors[column] = :open
+    }
+  }
 }

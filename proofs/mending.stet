@@ -16,7 +16,7 @@ spec fn is_settled(regions: Regions, spot: Spot, is_last: Bool) -> Bool {
 
 // The regions agree with the walls that are open so far.
 spec fn is_draft(regions: Regions, row: Row, is_last: Bool) -> Bool {
-  row.width() == regions.width()
+  has_added_sides(regions, regions, row)
     and (every column in 0..row.sides.size {
       if row.sides[column] == :open { is_joined(regions, column) }
     })
@@ -40,7 +40,8 @@ spec fn only_opens(
   before: Row,
   is_last: Bool,
 ) -> Bool {
-  row.width() == before.width()
+  has_added_sides(regions, regions_before, row)
+    and row.width() == before.width()
     and (if is_last { row.floors == before.floors })
     and (every column in 0..row.sides.size {
       row.sides[column] == before.sides[column] or row.sides[column] == :open
@@ -59,4 +60,27 @@ spec fn only_opens(
 proof fn neighbors_make_one_region(regions: Regions) {
   require every column in 0..regions.width() - 1 { is_joined(regions, column) }
   claim every column in 0..regions.width() { regions.root(column) == regions.root(0) }
+}
+
+proof fn a_settled_row_is_mended(regions: Regions, row: Row, is_last: Bool) {
+  require is_draft(regions, row, is_last)
+  require every spot: Spot {
+    if fits(spot, row.width()) { is_settled(regions, spot, is_last) }
+  }
+
+  claim if is_last {
+    every column in 0..row.width() { regions.root(column) == regions.root(0) }
+  } else {
+    every column in 0..row.width() { regions.has_gap(row.floors, column) }
+  }
+
+  prove every column in 0..row.sides.size {
+    is_settled(regions, Spot { place: :side, column }, is_last)
+  }
+
+  prove every column in 0..row.floors.size {
+    is_settled(regions, Spot { place: :floor, column }, is_last)
+  }
+
+  if is_last { neighbors_make_one_region(regions) }
 }
