@@ -5,7 +5,7 @@ must only panic explicitly
 
 part proofs/mender
 
-import ./maze { has_gap, is_perfect, is_side_gap }
+import ./maze { Drawing, has_gap, is_perfect, is_side_gap }
 import ./mending
 import ./paper
 import ./regions { Regions, Width }
@@ -66,6 +66,9 @@ export fn Mender.push(edit self, sides: [Wall], floors: [Wall]) -> MendedRow fai
   claim succeeds == (old self).accepts(sides, floors)
   claim if fails { identical(self, old self) }
   claim if succeeds { lists_changes(result.changes, sides, floors, result.walls) }
+  claim if succeeds and (old self).continues_a_maze(sides, floors, is_last: false) {
+    result.changes.is_empty()
+  }
 
   @add_row(sides, floors, is_last: false)
 }
@@ -78,12 +81,37 @@ export fn Mender.finish(edit self, sides: [Wall], floors: [Wall]) -> MendedRow f
   claim if fails { identical(self, old self) }
   claim if succeeds { lists_changes(result.changes, sides, floors, result.walls) }
   claim if succeeds { result.walls.floors == floors }
+  claim if succeeds and (old self).continues_a_maze(sides, floors, is_last: true) {
+    result.changes.is_empty()
+  }
 
   @add_row(sides, floors, is_last: true)
 }
 
 spec fn Mender.accepts(self, sides: [Wall], floors: [Wall]) -> Bool {
   not @is_finished and floors.size == @top.size and sides.size == @top.size - 1
+}
+
+// Some perfect maze begins with the rows that were printed and then this one, and ends there just
+// if this is the last.
+spec fn Mender.continues_a_maze(self, sides: [Wall], floors: [Wall], is_last: Bool) -> Bool {
+  any drawing: Drawing { @is_printing(drawing.rows, sides, floors, is_last) }
+}
+
+spec fn Mender.is_printing(
+  self,
+  rows: [Row],
+  sides: [Wall],
+  floors: [Wall],
+  is_last: Bool,
+) -> Bool {
+  is_perfect(rows)
+    and maze.is_rectangle(rows, @top.size)
+    and @printed.is_prefix_of(rows)
+    and rows.get(@printed.size) is some(next)
+    and next.sides == sides
+    and next.floors == floors
+    and is_last == (@printed.size + 1 == rows.size)
 }
 
 fn Mender.add_row(edit self, sides: [Wall], floors: [Wall], is_last: Bool) -> MendedRow
@@ -96,12 +124,21 @@ fn Mender.add_row(edit self, sides: [Wall], floors: [Wall], is_last: Bool) -> Me
   claim if fails { identical(self, old self) }
   claim if succeeds { lists_changes(result.changes, sides, floors, result.walls) }
   claim if succeeds and is_last { result.walls.floors == floors }
+  claim if succeeds and (old self).continues_a_maze(sides, floors, is_last) {
+    result.changes.is_empty()
+  }
 
   if @is_finished { fail :already_finished }
   if floors.size != @top.size or sides.size + 1 != floors.size { fail :row_does_not_fit }
 
   number = @regions.row
   drawn = Row { sides: copy sides, floors: copy floors }
+  prove every drawing: Drawing {
+    if @is_printing(drawing.rows, sides, floors, is_last) {
+      mending.is_next_in_maze(drawing.rows, @regions, drawn, is_last)
+    }
+  }
+
   spec above = @regions
   printed = mending.mend(edit @regions, drawn, seed: number, is_last: is_last)
   if is_last {

@@ -2,9 +2,9 @@
 part proofs/mending
 
 import random
-import ./maze { is_side_gap }
+import ./maze { Drawing, has_gap, is_perfect, is_rectangle, is_side_gap }
 import ./regions { Regions }
-import ./routes { Passage }
+import ./routes { Cell, Passage }
 import ./walls { Row, Spot, Wall, fits, lists_every_spot }
 
 // The passages of `regions` are those of `start`, and this row's open sides.
@@ -15,6 +15,18 @@ pub spec fn has_added_sides(regions: Regions, start: Regions, row: Row) -> Bool 
     and every passage: Passage {
       regions.passages.has(passage)
         == (start.passages.has(passage) or is_side_gap(row.sides, start.row, passage))
+    }
+}
+
+// The drawing is a perfect maze, `regions` has come down it as far as this row, and it's being told
+// truly whether that's the last.
+pub spec fn is_next_in_maze(rows: [Row], regions: Regions, drawn: Row, is_last: Bool) -> Bool {
+  is_perfect(rows)
+    and is_rectangle(rows, regions.width())
+    and rows.get(regions.row) == drawn
+    and is_last == (regions.row + 1 == rows.size)
+    and every passage: Passage {
+      regions.passages.has(passage) == (has_gap(rows, passage) and passage.from.row < regions.row)
     }
 }
 
@@ -31,11 +43,22 @@ pub fn mend(edit regions: Regions, drawn: Row, seed: Int, is_last: Bool) -> Row 
     every column in 0..drawn.width() { regions.has_gap(result.floors, column) }
   }
 
+  claim every drawing: Drawing {
+    if is_next_in_maze(drawing.rows, old regions, drawn, is_last) { result == drawn }
+  }
+
   var row = copy drawn
   close_loops(edit regions, edit row)
 
   // The last row's floors are the maze's bottom edge, so a gap there leads to no other cell.
   if not is_last { note_ways_down(edit regions, row.floors) }
+  prove every drawing: Drawing {
+    if is_next_in_maze(drawing.rows, old regions, drawn, is_last) {
+      row == drawn and needs_no_opening(regions, is_last)
+    }
+  } by {
+    a_perfect_row_needs_nothing(drawing.rows, old regions, drawn, regions, row, is_last)
+  }
 
   // As in Kruskal's algorithm, trying every plain wall first opens the fewest favorites.
   order = scattered_spots(row.width(), seed)
@@ -48,14 +71,14 @@ pub fn mend(edit regions: Regions, drawn: Row, seed: Int, is_last: Bool) -> Row 
 fn close_loops(edit regions: Regions, edit row: Row) {
   proved require row.width() == regions.width() and regions.has_no_way_down()
   claim has_added_sides(regions, old regions, row) and regions.has_no_way_down()
-  claim row.floors == old row.floors
+  claim only_closes_loops(regions, row, old row)
   claim every column in 0..row.sides.size {
     if row.sides[column] == :open { is_joined(regions, column) }
   }
 
   for column in 0..row.sides.size {
     invariant regions.row == old regions.row and regions.width() == (old regions).width()
-    invariant regions.has_no_way_down() and row.floors == old row.floors
+    invariant regions.has_no_way_down() and only_closes_loops(regions, row, old row)
     invariant every passage: Passage {
       regions.passages.has(passage)
         == ((old regions).passages.has(passage)

@@ -32,7 +32,24 @@ spec fn knows_ways_down(regions: Regions, floors: [Wall]) -> Bool {
     }
 }
 
-// No wall was built, and nothing that was settled has come undone.
+spec fn needs_no_opening(regions: Regions, is_last: Bool) -> Bool {
+  if is_last {
+    every column in 0..regions.width() - 1 { is_joined(regions, column) }
+  } else {
+    every column in 0..regions.width() { regions.goes_down(column) }
+  }
+}
+
+// Any wall that changed was a gap between two cells that are connected without it.
+spec fn only_closes_loops(regions: Regions, row: Row, drawn: Row) -> Bool {
+  row.floors == drawn.floors and every column in 0..row.sides.size {
+    row.sides[column] == drawn.sides[column]
+      or (drawn.sides[column] == :open and is_joined(regions, column))
+  }
+}
+
+// No wall was built, nothing that was settled has come undone, and a row that was fine is as it
+// was.
 spec fn only_opens(
   regions: Regions,
   row: Row,
@@ -42,6 +59,7 @@ spec fn only_opens(
 ) -> Bool {
   has_added_sides(regions, regions_before, row)
     and row.width() == before.width()
+    and (if needs_no_opening(regions_before, is_last) { row == before })
     and (if is_last { row.floors == before.floors })
     and (every column in 0..row.sides.size {
       row.sides[column] == before.sides[column] or row.sides[column] == :open
@@ -83,4 +101,39 @@ proof fn a_settled_row_is_mended(regions: Regions, row: Row, is_last: Bool) {
   }
 
   if is_last { neighbors_make_one_region(regions) }
+}
+
+// This is about a row whose loops have been closed, and in which nothing has been opened yet.
+proof fn a_perfect_row_needs_nothing(
+  rows: [Row],
+  above: Regions,
+  drawn: Row,
+  regions: Regions,
+  row: Row,
+  is_last: Bool,
+) {
+  require is_next_in_maze(rows, above, drawn, is_last), has_added_sides(regions, above, row)
+  require only_closes_loops(regions, row, drawn), is_draft(regions, row, is_last)
+  claim row == drawn and needs_no_opening(regions, is_last)
+
+  prove every column in 0..row.sides.size { row.sides[column] == drawn.sides[column] } by {
+    if row.sides[column] != drawn.sides[column] {
+      maze.no_way_around(rows, row.width(), regions.passages, maze.across(regions.row, column))
+    }
+  }
+
+  prove row.sides == drawn.sides
+  prove maze.are_passages_above(regions.passages, rows, regions.row)
+
+  if is_last {
+    prove every column in 0..row.sides.size { is_joined(regions, column) } by {
+      Passage { from, to } = maze.across(regions.row, column)
+      maze.no_cell_is_cut_off(rows, regions.passages, from, to)
+    }
+  } else {
+    prove every column in 0..row.width() { regions.goes_down(column) } by {
+      Passage { from, to } = maze.down(regions.row, column)
+      maze.no_cell_is_cut_off(rows, regions.passages, from, to)
+    }
+  }
 }
