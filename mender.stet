@@ -34,11 +34,11 @@ pub data MendedRow {
 
 // One maze that's being drawn. It takes the same memory however many rows have been printed.
 pub type Mender {
-  top: List<Wall>,
+  pub readonly top: List<Wall>,
   regions: Regions,
-  is_finished: Bool = false,
+  pub readonly is_finished: Bool = false,
   // The rows that have been returned. Only the proofs have this.
-  printed: ProofOnly<List<Row>> = proof_only([]),
+  pub readonly printed: ProofOnly<List<Row>> = proof_only([]),
 }
   // The finished maze has exactly one route between any two cells.
   claim if @is_finished { is_perfect(@printed) }
@@ -88,17 +88,17 @@ export fn Mender.finish(edit self, sides: [Wall], floors: [Wall]) -> MendedRow f
   @add_row(sides, floors, is_last: true)
 }
 
-spec fn Mender.accepts(self, sides: [Wall], floors: [Wall]) -> Bool {
+pub spec fn Mender.accepts(self, sides: [Wall], floors: [Wall]) -> Bool {
   not @is_finished and floors.size == @top.size and sides.size == @top.size - 1
 }
 
 // Some perfect maze begins with the rows that were printed and then this one, and ends there just
 // if this is the last.
-spec fn Mender.continues_a_maze(self, sides: [Wall], floors: [Wall], is_last: Bool) -> Bool {
+pub spec fn Mender.continues_a_maze(self, sides: [Wall], floors: [Wall], is_last: Bool) -> Bool {
   any drawing: Drawing { @is_printing(drawing.rows, sides, floors, is_last) }
 }
 
-spec fn Mender.is_printing(
+pub spec fn Mender.is_printing(
   self,
   rows: [Row],
   sides: [Wall],

@@ -93,3 +93,20 @@ pub spec fn is_true_change(change: Change, sides: [Wall], floors: [Wall], printe
     and wall_at(sides, floors, change.spot) == change.drawn
     and wall_at(printed.sides, printed.floors, change.spot) == change.printed
 }
+
+pub proof fn no_changes_means_as_drawn(listed: [Change], drawn: Row, printed: Row) {
+  require listed.is_empty(),
+    drawn.width() == printed.width(),
+    lists_changes(listed, drawn.sides, drawn.floors, printed)
+  claim printed == drawn
+
+  prove every column in 0..drawn.sides.size {
+    spot = Spot { place: :side, column }
+    wall_at(drawn.sides, drawn.floors, spot) == wall_at(printed.sides, printed.floors, spot)
+  }
+
+  prove every column in 0..drawn.floors.size {
+    spot = Spot { place: :floor, column }
+    wall_at(drawn.sides, drawn.floors, spot) == wall_at(printed.sides, printed.floors, spot)
+  }
+}
