@@ -133,19 +133,12 @@ fn Mender.add_row(edit self, sides: [Wall], floors: [Wall], is_last: Bool) -> Me
 
   number = @regions.row
   drawn = Row { sides: copy sides, floors: copy floors }
-  prove every drawing: Drawing {
-    if @is_printing(drawing.rows, sides, floors, is_last) {
-      mending.is_next_in_maze(drawing.rows, @regions, drawn, is_last)
-    }
-  }
-
   spec above = @regions
   printed = mending.mend(edit @regions, drawn, seed: number, is_last: is_last)
   if is_last {
     proof last_row_makes_a_tree(@printed, printed, above, @regions)
     @is_finished = true
   } else {
-    proof one_more_row(@printed, printed)
     @regions.descend(printed.floors)
   }
 

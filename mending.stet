@@ -18,8 +18,7 @@ pub spec fn has_added_sides(regions: Regions, start: Regions, row: Row) -> Bool 
     }
 }
 
-// The drawing is a perfect maze, `regions` has come down it as far as this row, and it's being told
-// truly whether that's the last.
+// The rows are a perfect maze, `regions` knows its passages above `drawn`, and `is_last` is right.
 pub spec fn is_next_in_maze(rows: [Row], regions: Regions, drawn: Row, is_last: Bool) -> Bool {
   is_perfect(rows)
     and is_rectangle(rows, regions.width())
@@ -77,16 +76,10 @@ fn close_loops(edit regions: Regions, edit row: Row) {
   }
 
   for column in 0..row.sides.size {
-    invariant regions.row == old regions.row and regions.width() == (old regions).width()
-    invariant regions.has_no_way_down() and only_closes_loops(regions, row, old row)
     invariant every passage: Passage {
       regions.passages.has(passage)
         == ((old regions).passages.has(passage)
           or (passage.from.column < column and is_side_gap(row.sides, regions.row, passage)))
-    }
-
-    invariant every done in 0..column {
-      if row.sides[done] == :open { is_joined(regions, done) }
     }
 
     if row.sides[column] == :open and not regions.join(column) { row.sides[column] = :plain }
@@ -105,15 +98,6 @@ fn note_ways_down(edit regions: Regions, floors: [Wall]) {
   }
 
   for column, floor in floors {
-    invariant regions.has_same_passages(old regions)
-    invariant every other in 0..floors.size {
-      if regions.goes_down(other) { (old regions).has_gap(floors, other) }
-    }
-
-    invariant every done in 0..column {
-      if floors[done] == :open { regions.goes_down(done) }
-    }
-
     if floor == :open { regions.add_way_down(column) }
   }
 }
@@ -137,13 +121,7 @@ fn open_walls(edit regions: Regions, edit row: Row, order: [Spot], kind: Wall, i
     if row.at(spot) == kind { is_settled(regions, spot, is_last) }
   }
 
-  for at, spot in order {
-    invariant is_draft(regions, row, is_last)
-    invariant only_opens(regions, row, old regions, old row, is_last)
-    invariant every done in 0..at {
-      if row.at(order[done]) == kind { is_settled(regions, order[done], is_last) }
-    }
-
+  for spot in order {
     if row.at(spot) == kind { open_if_needed(edit regions, edit row, spot, is_last) }
   }
 }

@@ -23,10 +23,6 @@ pub fn print_drawing(top: [Wall], drawing: [Row]) -> List<Row> {
     invariant if is_perfect(drawing) { paper == drawing[..at] }
 
     is_last = at == drawing.size - 1
-    spec whole = Drawing { rows: drawing }
-    prove if is_perfect(drawing) {
-      mender.is_printing(whole.rows, row.sides, row.floors, is_last)
-    }
 
     mended = if is_last {
       mender.finish(row.sides, row.floors)

@@ -154,7 +154,6 @@ fn columns_below(roots: [Size], floors: [Wall]) -> graph.UnionFind {
   var below = graph.UnionFind.new()
   var first_gaps = List<Size?>.filled(floors.size, none)
   for column, floor in floors {
-    invariant first_gaps.size == floors.size
     invariant every root in 0..floors.size {
       if first_gaps[root] is some(first) {
         first < column and floors[first] == :open and roots[first] == root

@@ -96,7 +96,6 @@ pub proof fn a_route_exists(passages: [Passage], start: Cell, end: Cell) {
 
   if passages.last() is some(last) {
     earlier = passages[..passages.size - 1]
-    prove passages == earlier + [last]
     if connects(earlier, start, end) {
       a_route_exists(earlier, start, end)
     } else {
@@ -109,18 +108,6 @@ pub proof fn a_route_exists(passages: [Passage], start: Cell, end: Cell) {
   }
 }
 
-// A route can't cross one passage twice, so the parts on each side of it do without it.
-proof fn a_route_splits(earlier: [Passage], last: Passage, cells: [Cell], at: Int) {
-  require 1 <= at < cells.size and links([last], cells[at - 1], cells[at])
-  require follows(earlier + [last], cells) and runs_between(cells, cells[0], cells[cells.size - 1])
-  claim follows(earlier, cells[..at]) and runs_between(cells[..at], cells[0], cells[at - 1])
-  claim follows(earlier, cells[at..])
-    and runs_between(cells[at..], cells[at], cells[cells.size - 1])
-
-  prove every i in 1..cells.size { i == at or not links([last], cells[i - 1], cells[i]) }
-  prove every i in 1..cells.size { i == at or links(earlier, cells[i - 1], cells[i]) }
-}
-
 pub proof fn no_other_route(passages: [Passage], cells: [Cell], start: Cell, end: Cell) {
   require has_no_loop(passages), follows(passages, cells), runs_between(cells, start, end)
   claim cells == route(passages, start, end)
@@ -128,26 +115,20 @@ pub proof fn no_other_route(passages: [Passage], cells: [Cell], start: Cell, end
 
   if passages.last() is some(last) {
     earlier = passages[..passages.size - 1]
-    prove passages == earlier + [last]
 
     // The route either crosses the newest passage somewhere, or it was there before.
     prove every at in 1..cells.size {
       if links([last], cells[at - 1], cells[at]) { cells == route(passages, start, end) }
     } by {
-      a_route_splits(earlier, last, cells, at)
       no_other_route(earlier, cells[..at], start, cells[at - 1])
       no_other_route(earlier, cells[at..], cells[at], end)
       a_walk_stays_in_its_region(earlier, cells[..at])
       a_walk_stays_in_its_region(earlier, cells[at..])
-      prove connects(earlier, start, cells[at - 1]) and connects(earlier, cells[at], end)
-      prove cells == cells[..at] + cells[at..]
     }
 
     if every at in 1..cells.size { not links([last], cells[at - 1], cells[at]) } {
       no_other_route(earlier, cells, start, end)
       a_walk_stays_in_its_region(earlier, cells)
     }
-  } else {
-    prove if cells.size > 1 { links(passages, cells[0], cells[1]) }
   }
 }

@@ -35,7 +35,6 @@ pub fn changes(drawn: Row, printed: Row) -> List<Change> {
   var found = List<Change>()
   all = spots(drawn.width())
   for at, spot in all {
-    invariant every change in found { is_true_change(change, drawn.sides, drawn.floors, printed) }
     invariant every done in 0..at {
       if wall_at(drawn.sides, drawn.floors, all[done])
           != wall_at(printed.sides, printed.floors, all[done]) {

@@ -27,15 +27,11 @@ proof fn a_tree_has_one_route(maze: [Row], passages: [Passage], start: Cell, end
   claim has_one_route(maze, start, end)
 
   routes.a_route_exists(passages, start, end)
-  prove is_route(maze, route(passages, start, end), start, end)
   prove every other: Walk {
     if is_route(maze, other.cells, start, end) { other.cells == route(passages, start, end) }
   } by {
-    prove follows(passages, other.cells)
     routes.no_other_route(passages, other.cells, start, end)
   }
-
-  prove is_only_route(maze, Walk { cells: route(passages, start, end) }, start, end)
 }
 
 // In a perfect maze, no other passages connect the two ends of a passage.
@@ -50,10 +46,10 @@ pub proof fn no_way_around(maze: [Row], width: Int, others: [Passage], passage: 
     around = Walk { cells: route(others, from, to) }
     through = Walk { cells: [from, to] }
     prove is_route(maze, around.cells, from, to) and is_route(maze, through.cells, from, to)
-    prove has_cell(maze, from) and has_cell(maze, to)
     prove has_one_route(maze, from, to)
+
+    // So the way around would have to use the very passage that `others` leaves out.
     prove around.cells == through.cells
-    prove routes.links(others, around.cells[0], around.cells[1])
   }
 }
 
@@ -94,10 +90,6 @@ proof fn a_walk_arrives_or_descends(
   if at > 0 {
     a_walk_arrives_or_descends(maze, passages, row, cells, at - 1)
     routes.linked_cells_connect(passages, cells[at - 1], cells[at])
-    prove if cells[at - 1].row <= row {
-      (cells[at].row <= row and routes.links(passages, cells[at - 1], cells[at]))
-        or (cells[at - 1].row == row and has_passage(maze, down(row, cells[at - 1].column)))
-    }
   }
 }
 
@@ -106,7 +98,6 @@ pub proof fn no_cell_is_cut_off(maze: [Row], passages: [Passage], start: Cell, e
   require are_passages_above(passages, maze, start.row)
   claim arrives_or_descends(maze, passages, start.row, start, end)
 
-  prove has_one_route(maze, start, end)
   prove every walk: Walk {
     if is_only_route(maze, walk, start, end) {
       arrives_or_descends(maze, passages, start.row, start, end)

@@ -8,31 +8,15 @@ spec fn remembers(regions: Regions, rows: [Row]) -> Bool {
     and every passage: Passage { regions.passages.has(passage) == has_gap(rows, passage) }
 }
 
-proof fn one_more_row(rows: [Row], row: Row) {
-  claim every passage: Passage {
-    has_gap(rows + [row], passage)
-      == (has_gap(rows, passage)
-        or is_side_gap(row.sides, rows.size, passage)
-        or maze.is_floor_gap(row.floors, rows.size, passage))
-  }
-}
-
 proof fn last_row_makes_a_tree(rows: [Row], last: Row, above: Regions, tied: Regions) {
   require remembers(above, rows), mending.has_added_sides(tied, above, last)
   require every row in rows { row.width() == last.width() }
   require every column in 0..last.width() { tied.root(column) == tied.root(0) }
   claim is_perfect(rows + [last])
 
-  one_more_row(rows, last)
   corner = Cell { row: rows.size, column: 0 }
   prove every column in 0..last.width() {
     routes.connects(tied.passages, Cell { row: rows.size, column }, corner)
-  }
-
-  prove every cell: Cell {
-    if maze.has_cell(rows + [last], cell) { routes.connects(tied.passages, cell, corner) }
-  } by {
-    prove regions.reaches_row(tied.passages, cell, rows.size, last.width())
   }
 
   maze.a_tree_is_perfect(rows + [last], tied.passages, corner)

@@ -75,11 +75,6 @@ spec fn only_opens(
     }
 }
 
-proof fn neighbors_make_one_region(regions: Regions) {
-  require every column in 0..regions.width() - 1 { is_joined(regions, column) }
-  claim every column in 0..regions.width() { regions.root(column) == regions.root(0) }
-}
-
 proof fn a_settled_row_is_mended(regions: Regions, row: Row, is_last: Bool) {
   require is_draft(regions, row, is_last)
   require every spot: Spot {
@@ -99,8 +94,6 @@ proof fn a_settled_row_is_mended(regions: Regions, row: Row, is_last: Bool) {
   prove every column in 0..row.floors.size {
     is_settled(regions, Spot { place: :floor, column }, is_last)
   }
-
-  if is_last { neighbors_make_one_region(regions) }
 }
 
 // This is about a row whose loops have been closed, and in which nothing has been opened yet.
@@ -121,9 +114,6 @@ proof fn a_perfect_row_needs_nothing(
       maze.no_way_around(rows, row.width(), regions.passages, maze.across(regions.row, column))
     }
   }
-
-  prove row.sides == drawn.sides
-  prove maze.are_passages_above(regions.passages, rows, regions.row)
 
   if is_last {
     prove every column in 0..row.sides.size { is_joined(regions, column) } by {

@@ -62,7 +62,6 @@ proof fn floors_extend_regions(passages: [Passage], row: Int, floors: [Wall]) {
   if floors.size > 0 {
     rest = floors[..floors.size - 1]
     floors_extend_regions(passages, row, rest)
-    one_more_passage(with_floors(passages, row, rest), down(row, rest.size), row, 0)
   }
 }
 
@@ -81,10 +80,4 @@ proof fn floors_keep_cells_reachable(passages: [Passage], row: Int, floors: [Wal
   }
 
   floors_extend_regions(passages, row, floors)
-  prove every gap in 0..floors.size {
-    if floors[gap] == :open {
-      region(with_floors(passages, row, floors), Cell { row: row + 1, column: gap })
-        == region(passages, Cell { row, column: gap })
-    }
-  }
 }
