@@ -88,32 +88,6 @@ export fn Mender.finish(edit self, sides: [Wall], floors: [Wall]) -> MendedRow f
   @add_row(sides, floors, is_last: true)
 }
 
-pub spec fn Mender.accepts(self, sides: [Wall], floors: [Wall]) -> Bool {
-  not @is_finished and floors.size == @top.size and sides.size == @top.size - 1
-}
-
-// Some perfect maze begins with the rows that were printed and then this one, and ends there just
-// if this is the last.
-pub spec fn Mender.continues_a_maze(self, sides: [Wall], floors: [Wall], is_last: Bool) -> Bool {
-  any drawing: Drawing { @is_printing(drawing.rows, sides, floors, is_last) }
-}
-
-pub spec fn Mender.is_printing(
-  self,
-  rows: [Row],
-  sides: [Wall],
-  floors: [Wall],
-  is_last: Bool,
-) -> Bool {
-  is_perfect(rows)
-    and maze.is_rectangle(rows, @top.size)
-    and @printed.is_prefix_of(rows)
-    and rows.get(@printed.size) is some(next)
-    and next.sides == sides
-    and next.floors == floors
-    and is_last == (@printed.size + 1 == rows.size)
-}
-
 fn Mender.add_row(edit self, sides: [Wall], floors: [Wall], is_last: Bool) -> MendedRow
     fails Problem {
   claim if succeeds {
@@ -147,4 +121,30 @@ fn Mender.add_row(edit self, sides: [Wall], floors: [Wall], is_last: Bool) -> Me
   var text = if number == 0 { paper.edge_text(@top) } else { "" }
   text.add(paper.row_text(drawn, printed))
   MendedRow { number, changes: walls.changes(drawn, printed), walls: printed, text }
+}
+
+pub spec fn Mender.accepts(self, sides: [Wall], floors: [Wall]) -> Bool {
+  not @is_finished and floors.size == @top.size and sides.size == @top.size - 1
+}
+
+// Some perfect maze begins with the rows that were printed and then this one, and ends there just
+// if this is the last.
+pub spec fn Mender.continues_a_maze(self, sides: [Wall], floors: [Wall], is_last: Bool) -> Bool {
+  any drawing: Drawing { @is_printing(drawing.rows, sides, floors, is_last) }
+}
+
+pub spec fn Mender.is_printing(
+  self,
+  rows: [Row],
+  sides: [Wall],
+  floors: [Wall],
+  is_last: Bool,
+) -> Bool {
+  is_perfect(rows)
+    and maze.is_rectangle(rows, @top.size)
+    and @printed.is_prefix_of(rows)
+    and rows.get(@printed.size) is some(next)
+    and next.sides == sides
+    and next.floors == floors
+    and is_last == (@printed.size + 1 == rows.size)
 }

@@ -7,28 +7,6 @@ import ./regions { Regions }
 import ./routes { Cell, Passage }
 import ./walls { Row, Spot, Wall, fits, lists_every_spot }
 
-// The passages of `regions` are those of `start`, and this row's open sides.
-pub spec fn has_added_sides(regions: Regions, start: Regions, row: Row) -> Bool {
-  regions.row == start.row
-    and regions.width() == start.width()
-    and row.width() == start.width()
-    and every passage: Passage {
-      regions.passages.has(passage)
-        == (start.passages.has(passage) or is_side_gap(row.sides, start.row, passage))
-    }
-}
-
-// The rows are a perfect maze, `regions` knows its passages above `drawn`, and `is_last` is right.
-pub spec fn is_next_in_maze(rows: [Row], regions: Regions, drawn: Row, is_last: Bool) -> Bool {
-  is_perfect(rows)
-    and is_rectangle(rows, regions.width())
-    and rows.get(regions.row) == drawn
-    and is_last == (regions.row + 1 == rows.size)
-    and every passage: Passage {
-      regions.passages.has(passage) == (has_gap(rows, passage) and passage.from.row < regions.row)
-    }
-}
-
 // Returns the row as it should be printed, and adds its passages to `regions`. Each region is left
 // with a way down, or in the last row, they're all joined into one.
 pub fn mend(edit regions: Regions, drawn: Row, seed: Int, is_last: Bool) -> Row {
@@ -144,4 +122,26 @@ fn open_if_needed(edit regions: Regions, edit row: Row, spot: Spot, is_last: Boo
       row.floors[column] = :open
     }
   }
+}
+
+// The passages of `regions` are those of `start`, and this row's open sides.
+pub spec fn has_added_sides(regions: Regions, start: Regions, row: Row) -> Bool {
+  regions.row == start.row
+    and regions.width() == start.width()
+    and row.width() == start.width()
+    and every passage: Passage {
+      regions.passages.has(passage)
+        == (start.passages.has(passage) or is_side_gap(row.sides, start.row, passage))
+    }
+}
+
+// The rows are a perfect maze, `regions` knows its passages above `drawn`, and `is_last` is right.
+pub spec fn is_next_in_maze(rows: [Row], regions: Regions, drawn: Row, is_last: Bool) -> Bool {
+  is_perfect(rows)
+    and is_rectangle(rows, regions.width())
+    and rows.get(regions.row) == drawn
+    and is_last == (regions.row + 1 == rows.size)
+    and every passage: Passage {
+      regions.passages.has(passage) == (has_gap(rows, passage) and passage.from.row < regions.row)
+    }
 }
