@@ -48,6 +48,7 @@ fn expect_changes_listed(drawn: Row, mended: MendedRow) {
 
   expect replayed == mended.walls
   expect mended.text.count(".") == mended.changes.count(change => change.printed == :open)
+  expect mended.text.count("#") == mended.changes.count(change => change.drawn == :open)
 }
 
 fn favorites_opened(drawn: Row, printed: Row) -> Int {
