@@ -18,3 +18,14 @@
 5. No more walls are altered than have to be.
 6. A favorite wall is only opened if no ordinary wall in its row would do.
 7. A row that is refused does no harm: we can fix it and carry on.
+
+## Other rules
+- A passage that's closed becomes a plain wall. Only sides are ever closed, and of those that make a
+  loop, it's the one furthest right.
+- Among walls that are equally good to open, the choice looks random, but the same drawing is always
+  mended the same way.
+- An opened favorite has the same mark on paper as any opened wall. The list of changes tells them
+  apart.
+- A maze is from 1 to 2^32 cells wide.
+- The example caller counts rows and cells from 1, where the library counts from 0. It reads the
+  marks `.` and `#` as a gap and a wall, and stops with status 1 at a line that it can't use.

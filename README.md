@@ -44,3 +44,76 @@ row 6: opened the wall right of cell 6
 
 You can also run `dist/receipt` and type a maze of your own. Each row prints once you've entered
 the line after it, and Ctrl-D makes the row that you've just drawn the last.
+
+## Call it from C
+
+A wall is `open`, `plain` or a `favorite`. A row that's n cells wide has n - 1 *sides* between its
+cells and n *floors* under them. Give each row to `push`, and the last one to `finish`, which ties
+the maze together. If the child just stops, give `finish` a blank row. The top and bottom edges print
+as drawn, so leave gaps there for the way in and the way out.
+
+```c
+#include <stdio.h>
+#include <stdlib.h>
+#include "mender.h"
+
+enum { O = mender_Wall_open, W = mender_Wall_plain, F = mender_Wall_favorite };
+#define WALLS(array) (mender_WallSlice){array, sizeof array / sizeof *array}
+
+static void print(mender_MendedRowOrProblem row) {
+  if (row.kind != mender_MendedRowOrProblem_ok) exit(1);  // row.failed says why.
+  fwrite(row.ok.text.data, 1, row.ok.text.size, stdout);
+  mender_drop_MendedRow(&row.ok);
+}
+
+int main(void) {
+  mender_Wall top[] = {O, W, W};
+  mender_MenderOrProblem maze = mender_Mender_new(WALLS(top));
+  if (maze.kind != mender_MenderOrProblem_ok) return 1;
+
+  mender_Wall sides[] = {O, F}, floors[] = {O, O, W};
+  print(mender_Mender_push(&maze.ok, WALLS(sides), WALLS(floors)));
+
+  mender_Wall last_sides[] = {O, W}, bottom[] = {W, W, O};
+  print(mender_Mender_finish(&maze.ok, WALLS(last_sides), WALLS(bottom)));
+  mender_drop_Mender(&maze.ok);
+}
+```
+```
++  +--+--+
+|     *  |
++  +  +. +
+|  #  .  |
++--+--+  +
+```
+
+Each row comes back with its `text` (3n + 1 characters wide, so 10 cells fit a 32-column printer),
+its mended `walls` for drawing it yourself, and its `changes`, which say where each altered wall is,
+what was drawn and what was printed. The row is yours until you drop it.
+
+A row of the wrong width, or one after `finish`, is refused. A byte that's none of the three walls
+aborts the program, unless the call is inside `mender_TRY`. Use each mender from one thread at a
+time. dist/c/mender.h has the rest.
+
+## What's proved
+
+These hold of the `walls` and `changes` that come back, for every drawing of any size. maze.stet
+says what a route is, and the claims are in proved.stet and mender.stet.
+
+- The finished maze has exactly one route between any two cells. That's said of the rows just as
+  they were returned, so none ever has to be taken back.
+- A drawing that's already such a maze comes through untouched, if its last row goes to `finish`.
+- Every altered wall is listed, with what was drawn and what was printed, and no other wall is.
+- The bottom edge is left as drawn.
+- Every row that fits is accepted until the maze is finished, and a refused call changes nothing.
+- No index is ever out of range.
+
+## What's only tested
+
+- The mender alters the fewest walls that could make the drawing a maze, as few as someone who saw
+  all of it first.
+- No other way of mending a row would open fewer of its favorites. A row that has printed can't
+  help, so a cup of favorites under a printed lid loses one.
+- The text and its marks, the rows' numbers, and the order of the changes.
+- The C interface and the example caller, including that nothing leaks. The tests mend a maze that's
+  a million rows long and one that's a million cells wide. A row of 16 cells takes about 3 µs.

@@ -10,3 +10,11 @@ python3 -B test/receipt_test.py dist/receipt
 
 compile test/api_test.c dist/api_test
 dist/api_test
+
+# The README's program has to print what the README shows below it.
+sed -n '/^```c$/,/^```$/p' README.md | sed '1d;$d' > dist/readme.c
+compile dist/readme.c dist/readme
+dist/readme > dist/readme.txt
+python3 -B -c '
+shown = "```\n```\n" + open("dist/readme.txt").read() + "```"
+assert shown in open("README.md").read()'
