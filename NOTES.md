@@ -3,7 +3,7 @@
 ## Open questions
 - **Is the final row one of the child's, or an extra one?** An extra row would alter a drawing that
   is already a maze, so it's the child's: the caller gives its last row to `finish` and not to
-  `push`. A caller whose child has just stopped gives `finish` a blank row.
+  `push`. A caller whose child has just stopped gives `finish` a row whose sides are all open.
 - **Who draws the way in and the way out?** The child does. The top and bottom edges print as
   drawn, with any number of gaps or none, and a route never goes outside the maze. The left and
   right edges are always walls.

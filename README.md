@@ -7,7 +7,7 @@ route between any two cells.
 
 ## Try it
 
-    stet build --lib c mender.stet -o dist/c
+    stet release mender.stet --lib c -o dist/c
     cc -O2 -iquote dist/c examples/receipt.c dist/c/libmender.a -o dist/receipt
     dist/receipt < examples/heart.txt
 
@@ -49,8 +49,8 @@ the line after it, and Ctrl-D makes the row that you've just drawn the last.
 
 A wall is `open`, `plain` or a `favorite`. A row that's n cells wide has n - 1 *sides* between its
 cells and n *floors* under them. Give each row to `push`, and the last one to `finish`, which ties
-the maze together. If the child just stops, give `finish` a blank row. The top and bottom edges print
-as drawn, so leave gaps there for the way in and the way out.
+the maze together. If the child just stops, give `finish` a row whose sides are all open. The top
+edge and the last row's floors print as drawn, so leave gaps there for the way in and the way out.
 
 ```c
 #include <stdio.h>
