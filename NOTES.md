@@ -29,3 +29,5 @@
 - A maze is from 1 to 2^32 cells wide.
 - The example caller counts rows and cells from 1, where the library counts from 0. It reads the
   marks `.` and `#` as a gap and a wall, and stops with status 1 at a line that it can't use.
+  That's any line with a mark inside a cell, a corner that isn't `+`, or a floor whose two halves
+  are different walls. Blank lines, and blank space around a line, are skipped.

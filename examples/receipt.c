@@ -46,23 +46,44 @@ static size_t read_line(Line *line, char border) {
   return (size_t)size / 3;
 }
 
-// Reads one wall from every third character, beginning at `start`.
-static void parse_walls(const Line *line, size_t start, size_t count, Walls *into) {
-  into->walls = realloc(into->walls, (count + 1) * sizeof *into->walls);
-  if (!into->walls) give_up(line, "out of memory");
-  into->count = count;
-  for (size_t i = 0; i < count; i++) {
-    switch (line->text[start + 3 * i]) {
-      case ' ': case '.': into->walls[i] = mender_Wall_open; break;
-      case '|': case '-': case '#': into->walls[i] = mender_Wall_plain; break;
-      case '*': into->walls[i] = mender_Wall_favorite; break;
-      default: give_up(line, "draw walls with | and --, and favorites with * and **");
-    }
+static mender_Wall parse_wall(const Line *line, char mark) {
+  switch (mark) {
+    case ' ': case '.': return mender_Wall_open;
+    case '|': case '-': case '#': return mender_Wall_plain;
+    case '*': return mender_Wall_favorite;
+    default: give_up(line, "draw walls with | and --, and favorites with * and **");
   }
 }
 
-static void read_sides(Line *line, Walls *into) { parse_walls(line, 3, read_line(line, '|') - 1, into); }
-static void read_floors(Line *line, Walls *into) { parse_walls(line, 1, read_line(line, '+'), into); }
+static void resize(const Line *line, Walls *list, size_t count) {
+  list->walls = realloc(list->walls, (count + 1) * sizeof *list->walls);
+  if (!list->walls) give_up(line, "out of memory");
+  list->count = count;
+}
+
+// These two look at every character, since one that was skipped could be a wall that's out of place.
+static void read_sides(Line *line, Walls *into) {
+  size_t width = read_line(line, '|');
+  resize(line, into, width - 1);
+  for (size_t i = 0; i < width; i++) {
+    const char *cell = line->text + 3 * i + 1;
+    if (cell[0] != ' ' || cell[1] != ' ') {
+      give_up(line, "leave each cell blank, and draw its walls under a +");
+    }
+    if (i < into->count) into->walls[i] = parse_wall(line, cell[2]);
+  }
+}
+
+static void read_floors(Line *line, Walls *into) {
+  resize(line, into, read_line(line, '+'));
+  for (size_t i = 0; i < into->count; i++) {
+    const char *floor = line->text + 3 * i + 1;
+    into->walls[i] = parse_wall(line, floor[0]);
+    if (parse_wall(line, floor[1]) != into->walls[i]) give_up(line, "draw both halves of a floor alike");
+    if (floor[2] != '+') give_up(line, "put a + at each corner, like +--+  +");
+  }
+}
+
 static mender_WallSlice slice(Walls from) { return (mender_WallSlice){from.walls, from.count}; }
 
 static const char *explain(mender_Problem problem) {
@@ -102,6 +123,9 @@ int main(void) {
   bool is_last;
   do {
     read_sides(&line, &sides);
+
+    // The mender would refuse this too, but only after the next line, which would get the blame.
+    if (sides.count + 1 != floors.count) give_up(&line, explain(mender_Problem_row_does_not_fit));
     read_floors(&line, &floors);
 
     // A real screen would have a button for "this is the last row". Here it's the end of the input.

@@ -44,9 +44,52 @@ class Receipt(unittest.TestCase):
             ("+\n", "line 1: expected floors, like +--+  +"),
             ("+--+\n\n+--+\n", "line 3: expected cells, like |  |  |"),
             ("+??+\n", "line 1: draw walls with | and --, and favorites with * and **"),
-            ("+--+\n|     |\n+--+--+\n\n", "line 3: this row isn't as wide as the top edge"),
+            ("+--+\n|     |\n+--+--+\n\n", "line 2: this row isn't as wide as the top edge"),
+            ("+--+\n|  |\n+--+--+\n\n", "line 3: this row isn't as wide as the top edge"),
         ]:
             self.assertEqual(run(drawing), (1, "", message + "\n"))
+
+    def test_a_wall_that_is_out_of_place_is_not_dropped(self):
+        self.assertEqual(
+            run("+--+--+\n|  |  |\n+  +  +\n|   | |\n+--+--+\n"),
+            (1, "+--+--+\n|  |  |\n+  +  +\n",
+             "line 4: leave each cell blank, and draw its walls under a +\n"))
+        for top, message in [
+            ("+-?X--+", "draw walls with | and --, and favorites with * and **"),
+            ("+--X--+", "put a + at each corner, like +--+  +"),
+            ("+- +--+", "draw both halves of a floor alike"),
+            ("+--+-*+", "draw both halves of a floor alike"),
+        ]:
+            self.assertEqual(run(top + "\n|     |\n+--+--+\n"), (1, "", f"line 1: {message}\n"))
+
+    def test_no_character_of_a_drawing_is_ignored(self):
+        lines = ["+  +--+**+", "|     *  |", "+  +  +  +", "|  |     |", "+**+--+  +"]
+        meaning = {" ": " ", ".": " ", "|": "|", "-": "|", "#": "|", "*": "*"}
+        unaltered = run("\n".join(lines))
+        self.assertEqual(unaltered, (0, "\n".join(lines) + "\n", ""))
+        for y, line in enumerate(lines):
+            for x, drawn in enumerate(line):
+                for slip in " .|-#*+?\t\0é".replace(drawn, ""):
+                    slipped = line[:x] + slip + line[x + 1:]
+                    outcome = run("\n".join(lines[:y] + [slipped] + lines[y + 1:]))
+                    is_side = y % 2 == 1 and x in (3, 6)
+                    is_floor = y % 2 == 0 and x % 3 != 0
+                    with self.subTest(line=y + 1, slipped=slipped):
+                        if (is_side or is_floor) and meaning.get(slip) == meaning[drawn]:
+                            self.assertEqual(outcome, unaltered)
+                        elif is_side and slip in meaning:
+                            # It's another wall, which is either printed or marked as altered.
+                            mark = outcome[1].splitlines()[y][x]
+                            altered = "#" if meaning[slip] == " " else "."
+                            self.assertEqual(outcome[0], 0)
+                            self.assertIn(mark, (meaning[slip], altered))
+                        elif (y, x) == (0, 0) and slip.isspace():
+                            # That leaves a good top edge, which is indented and narrower.
+                            self.assertEqual(
+                                outcome, (1, "", "line 2: this row isn't as wide as the top edge\n"))
+                        else:
+                            self.assertEqual(outcome[0], 1)
+                            self.assertRegex(outcome[2], f"^line {y + 1}: ")
 
 
 unittest.main()
