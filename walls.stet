@@ -35,6 +35,11 @@ pub fn changes(drawn: Row, printed: Row) -> List<Change> {
   var found = List<Change>()
   all = spots(drawn.width())
   for at, spot in all {
+    invariant is_in_order(found)
+    invariant every change in found {
+      every next in at..all.size { comes_before(change.spot, all[next]) }
+    }
+
     invariant every done in 0..at {
       if wall_at(drawn.sides, drawn.floors, all[done])
           != wall_at(printed.sides, printed.floors, all[done]) {
@@ -54,6 +59,9 @@ pub fn changes(drawn: Row, printed: Row) -> List<Change> {
 pub fn spots(width: Size) -> List<Spot> {
   require width >= 1
   claim lists_every_spot(result, width)
+  claim every j in 0..result.size {
+    every i in 0..j { comes_before(result[i], result[j]) }
+  }
 
   sides = List.filled_by(width - 1, column => Spot { place: :side, column })
   floors = List.filled_by(width, column => Spot { place: :floor, column })
@@ -78,13 +86,27 @@ pub spec fn wall_at(sides: [Wall], floors: [Wall], spot: Spot) -> Wall? {
   if spot.place == :side { sides.get(spot.column) } else { floors.get(spot.column) }
 }
 
-// The list has each wall that isn't printed as these sides and floors were drawn, and no other.
+// The list has each wall that isn't printed as these sides and floors were drawn, once and in
+// order, and no other.
 pub spec fn lists_changes(listed: [Change], sides: [Wall], floors: [Wall], printed: Row) -> Bool {
-  (every change in listed { is_true_change(change, sides, floors, printed) }) and every spot: Spot {
-    if wall_at(sides, floors, spot) != wall_at(printed.sides, printed.floors, spot) {
-      any change in listed { change.spot == spot }
+  is_in_order(listed)
+    and (every change in listed { is_true_change(change, sides, floors, printed) })
+    and every spot: Spot {
+      if wall_at(sides, floors, spot) != wall_at(printed.sides, printed.floors, spot) {
+        any change in listed { change.spot == spot }
+      }
     }
+}
+
+// No spot comes before itself, so none is listed twice.
+pub spec fn is_in_order(listed: [Change]) -> Bool {
+  every j in 0..listed.size {
+    every i in 0..j { comes_before(listed[i].spot, listed[j].spot) }
   }
+}
+
+pub spec fn comes_before(a: Spot, b: Spot) -> Bool {
+  if a.place == b.place { a.column < b.column } else { a.place == :side }
 }
 
 pub spec fn is_true_change(change: Change, sides: [Wall], floors: [Wall], printed: Row) -> Bool {
