@@ -10,7 +10,7 @@ import ./mending
 import ./paper
 import ./regions { Regions, Width }
 import ./routes { Cell, Passage }
-import ./walls { Change, Row, Wall, lists_changes }
+import ./walls { Change, Row, Wall, lists_changes, only_opens_or_closes }
 
 // Why a call was refused. A refused call changes nothing.
 pub type Problem =
@@ -65,6 +65,8 @@ export fn Mender.push(edit self, sides: [Wall], floors: [Wall]) -> MendedRow fai
 
   claim succeeds == (old self).accepts(sides, floors)
   claim if fails { identical(self, old self) }
+  claim if succeeds { result.number == (old @printed).size }
+  claim if succeeds { only_opens_or_closes(sides, floors, result.walls) }
   claim if succeeds { lists_changes(result.changes, sides, floors, result.walls) }
   claim if succeeds and (old self).continues_a_maze(sides, floors, is_last: false) {
     result.changes.is_empty()
@@ -79,6 +81,8 @@ export fn Mender.finish(edit self, sides: [Wall], floors: [Wall]) -> MendedRow f
   claim if succeeds { @printed == old @printed + [result.walls] and @is_finished }
   claim succeeds == (old self).accepts(sides, floors)
   claim if fails { identical(self, old self) }
+  claim if succeeds { result.number == (old @printed).size }
+  claim if succeeds { only_opens_or_closes(sides, floors, result.walls) }
   claim if succeeds { lists_changes(result.changes, sides, floors, result.walls) }
   claim if succeeds { result.walls.floors == floors }
   claim if succeeds and (old self).continues_a_maze(sides, floors, is_last: true) {
@@ -96,6 +100,8 @@ fn Mender.add_row(edit self, sides: [Wall], floors: [Wall], is_last: Bool) -> Me
 
   claim succeeds == (old self).accepts(sides, floors)
   claim if fails { identical(self, old self) }
+  claim if succeeds { result.number == (old @printed).size }
+  claim if succeeds { only_opens_or_closes(sides, floors, result.walls) }
   claim if succeeds { lists_changes(result.changes, sides, floors, result.walls) }
   claim if succeeds and is_last { result.walls.floors == floors }
   claim if succeeds and (old self).continues_a_maze(sides, floors, is_last) {
@@ -109,6 +115,12 @@ fn Mender.add_row(edit self, sides: [Wall], floors: [Wall], is_last: Bool) -> Me
   drawn = Row { sides: copy sides, floors: copy floors }
   spec above = @regions
   printed = mending.mend(edit @regions, drawn, seed: number, is_last: is_last)
+  prove every drawing: Drawing {
+    if (old self).is_printing(drawing.rows, sides, floors, is_last) { printed == drawn }
+  } by {
+    prove mending.is_next_in_maze(drawing.rows, above, drawn, is_last)
+  }
+
   if is_last {
     proof last_row_makes_a_tree(@printed, printed, above, @regions)
     @is_finished = true

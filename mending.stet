@@ -5,7 +5,7 @@ import random
 import ./maze { Drawing, has_gap, is_perfect, is_rectangle, is_side_gap }
 import ./regions { Regions }
 import ./routes { Cell, Passage }
-import ./walls { Row, Spot, Wall, fits, lists_every_spot }
+import ./walls { Row, Spot, Wall, fits, lists_every_spot, only_opens_or_closes }
 
 // Returns the row as it should be printed, and adds its passages to `regions`. Each region is left
 // with a way down, or in the last row, they're all joined into one.
@@ -13,6 +13,7 @@ pub fn mend(edit regions: Regions, drawn: Row, seed: Int, is_last: Bool) -> Row 
   require drawn.width() == regions.width()
   proved require regions.has_no_way_down()
   claim has_added_sides(regions, old regions, result)
+  claim only_opens_or_closes(drawn.sides, drawn.floors, result)
   claim if is_last {
     result.floors == drawn.floors
       and every column in 0..drawn.width() { regions.root(column) == regions.root(0) }

@@ -44,7 +44,9 @@ spec fn needs_no_opening(regions: Regions, is_last: Bool) -> Bool {
 spec fn only_closes_loops(regions: Regions, row: Row, drawn: Row) -> Bool {
   row.floors == drawn.floors and every column in 0..row.sides.size {
     row.sides[column] == drawn.sides[column]
-      or (drawn.sides[column] == :open and is_joined(regions, column))
+      or (drawn.sides[column] == :open
+        and row.sides[column] == :plain
+        and is_joined(regions, column))
   }
 }
 
