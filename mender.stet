@@ -8,6 +8,7 @@ part proofs/mender
 import ./maze { Drawing, has_gap, is_perfect, is_side_gap }
 import ./mending
 import ./paper
+import ./reading { shows_mended_row }
 import ./regions { Regions, Width }
 import ./routes { Cell, Passage }
 import ./walls { Change, Row, Wall, lists_changes, only_opens_or_closes }
@@ -65,9 +66,14 @@ export fn Mender.push(edit self, sides: [Wall], floors: [Wall]) -> MendedRow fai
 
   claim succeeds == (old self).accepts(sides, floors)
   claim if fails { identical(self, old self) }
+  claim @top == old @top
   claim if succeeds { result.number == (old @printed).size }
   claim if succeeds { only_opens_or_closes(sides, floors, result.walls) }
   claim if succeeds { lists_changes(result.changes, sides, floors, result.walls) }
+  claim if succeeds {
+    shows_mended_row(result.text.bytes, @top, result.number, sides, floors, result.walls)
+  }
+
   claim if succeeds and (old self).continues_a_maze(sides, floors, is_last: false) {
     result.changes.is_empty()
   }
@@ -81,9 +87,14 @@ export fn Mender.finish(edit self, sides: [Wall], floors: [Wall]) -> MendedRow f
   claim if succeeds { @printed == old @printed + [result.walls] and @is_finished }
   claim succeeds == (old self).accepts(sides, floors)
   claim if fails { identical(self, old self) }
+  claim @top == old @top
   claim if succeeds { result.number == (old @printed).size }
   claim if succeeds { only_opens_or_closes(sides, floors, result.walls) }
   claim if succeeds { lists_changes(result.changes, sides, floors, result.walls) }
+  claim if succeeds {
+    shows_mended_row(result.text.bytes, @top, result.number, sides, floors, result.walls)
+  }
+
   claim if succeeds { result.walls.floors == floors }
   claim if succeeds and (old self).continues_a_maze(sides, floors, is_last: true) {
     result.changes.is_empty()
@@ -100,9 +111,14 @@ fn Mender.add_row(edit self, sides: [Wall], floors: [Wall], is_last: Bool) -> Me
 
   claim succeeds == (old self).accepts(sides, floors)
   claim if fails { identical(self, old self) }
+  claim @top == old @top
   claim if succeeds { result.number == (old @printed).size }
   claim if succeeds { only_opens_or_closes(sides, floors, result.walls) }
   claim if succeeds { lists_changes(result.changes, sides, floors, result.walls) }
+  claim if succeeds {
+    shows_mended_row(result.text.bytes, @top, result.number, sides, floors, result.walls)
+  }
+
   claim if succeeds and is_last { result.walls.floors == floors }
   claim if succeeds and (old self).continues_a_maze(sides, floors, is_last) {
     result.changes.is_empty()

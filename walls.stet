@@ -118,12 +118,18 @@ pub spec fn is_true_change(change: Change, sides: [Wall], floors: [Wall], printe
 // Each wall is as it was drawn or has been opened, or else it's a side that was open and is now a
 // plain wall. So a wall that's still standing is of the kind that was drawn.
 pub spec fn only_opens_or_closes(sides: [Wall], floors: [Wall], printed: Row) -> Bool {
-  printed.sides.size == sides.size
-    and printed.floors.size == floors.size
-    and (every column, wall in printed.sides {
-      wall == sides[column] or wall == :open or (sides[column] == :open and wall == :plain)
-    })
-    and every column, wall in printed.floors { wall == floors[column] or wall == :open }
+  only_opens_or_closes_sides(sides, printed.sides) and only_opens_walls(floors, printed.floors)
+}
+
+pub spec fn only_opens_or_closes_sides(drawn: [Wall], printed: [Wall]) -> Bool {
+  printed.size == drawn.size and every column, wall in printed {
+    wall == drawn[column] or wall == :open or (drawn[column] == :open and wall == :plain)
+  }
+}
+
+pub spec fn only_opens_walls(drawn: [Wall], printed: [Wall]) -> Bool {
+  printed.size == drawn.size
+    and every column, wall in printed { wall == drawn[column] or wall == :open }
 }
 
 pub proof fn no_changes_means_as_drawn(listed: [Change], drawn: Row, printed: Row) {

@@ -83,6 +83,13 @@ fn solid_wall(edit dice: random.Rng) -> Wall {
   if dice.below(3) == 0 { :favorite } else { :plain }
 }
 
+// Each drawing has its own mix of walls, so that some are nearly empty and some nearly solid.
+pub fn scribble(width: Size, height: Size, seed: Int) -> List<Row> {
+  var dice = random.new(seed)
+  bag = List.filled_by(7, _ => Wall.all[dice.below(3)])
+  List.filled_by(height, _ => row_of(width, _ => bag[dice.below(bag.size)]))
+}
+
 // Builds a row from its walls, which are numbered with the sides first.
 pub fn row_of(width: Size, wall: fn(Int) -> Wall) -> Row {
   sides = List.filled_by(width - 1, x => wall(x))

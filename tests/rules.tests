@@ -1,8 +1,7 @@
 // Holds whole mazes to the rules in NOTES.md.
-import random
 import ../mender { MendedRow, Mender }
 import ../walls { Row, Wall }
-import ./model { dig, row_of, survey, walls_of }
+import ./model { dig, row_of, scribble, survey, walls_of }
 
 type Small = Int where 1 <= it <= 4
 type Medium = Int where 1 <= it <= 14
@@ -14,13 +13,6 @@ fn mend_all(drawing: [Row]) -> List<MendedRow> {
   last = drawing[drawing.size - 1]
   mended.push(mender.finish(last.sides, last.floors))
   mended
-}
-
-// Each drawing has its own mix of walls, so that some are nearly empty and some nearly solid.
-fn scribble(width: Size, height: Size, seed: Int) -> List<Row> {
-  var dice = random.new(seed)
-  bag = List.filled_by(7, _ => Wall.all[dice.below(3)])
-  List.filled_by(height, _ => row_of(width, _ => bag[dice.below(bag.size)]))
 }
 
 fn expect_mended(drawing: [Row]) {
