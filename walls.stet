@@ -31,6 +31,7 @@ pub fn Row.at(self, spot: Spot) -> Wall {
 pub fn changes(drawn: Row, printed: Row) -> List<Change> {
   require drawn.width() == printed.width()
   claim lists_changes(result, drawn.sides, drawn.floors, printed)
+  claim if printed == drawn { result.is_empty() }
 
   var found = List<Change>()
   all = spots(drawn.width())
