@@ -5,6 +5,7 @@ import ./model { dig, row_of, scribble, survey, walls_of }
 
 type Small = Int where 1 <= it <= 4
 type Medium = Int where 1 <= it <= 14
+type Wide = Int where 1 <= it <= 60
 
 fn mend_all(drawing: [Row]) -> List<MendedRow> {
   var mender = Mender.new(List.filled(drawing[0].floors.size, Wall.plain))
@@ -69,6 +70,24 @@ fn expect_favorites_spared(drawing: [Row]) {
   }
 }
 
+// The same for rows that are too wide for that. With every ordinary wall out of the way, each piece
+// that's still cut off costs a favorite, and no other favorite has to go.
+fn expect_only_needed_favorites_opened(drawing: [Row]) {
+  maze = mend_all(drawing).map(row => row.walls)
+  for y, drawn in drawing {
+    walls = walls_of(drawn)
+    favorites = row_of(drawn.floors.size, at => if walls[at] == :favorite {
+      Wall.favorite
+    } else {
+      Wall.open
+    })
+
+    found = survey(maze[..y] + [favorites])
+    needed = if y == maze.size - 1 { found.pieces - 1 } else { found.sealed_pieces }
+    expect favorites_opened(drawn, maze[y]) == needed
+  }
+}
+
 test "any scribble becomes a maze, by the fewest changes, and they're all listed" (
   width: Medium,
   height: Medium,
@@ -79,6 +98,55 @@ test "any scribble becomes a maze, by the fewest changes, and they're all listed
 
 test "no other row would have spared more favorites" (width: Small, height: Small, seed: Int) {
   expect_favorites_spared(scribble(width, height, seed))
+}
+
+test "a wide row opens only the favorites that cut a piece off" (
+  width: Wide,
+  height: Medium,
+  seed: Int,
+) {
+  expect_only_needed_favorites_opened(scribble(width, height, seed))
+}
+
+test "the passage that's closed is the one furthest right in its loop" (
+  width: Medium,
+  height: Medium,
+  seed: Int,
+) {
+  drawing = scribble(width, height, seed)
+  maze = mend_all(drawing).map(row => row.walls)
+  for y, drawn in drawing {
+    // Draws the row's sides from left to right, and sees which of them complete a loop.
+    var so_far = maze[..y] + [row_of(width, _ => Wall.plain)], loops = 0
+    for x, side in drawn.sides {
+      so_far[y].sides[x] = side
+      now = survey(so_far).loops
+      expect (side == :open and maze[y].sides[x] != :open) == (now > loops)
+      loops = now
+    }
+  }
+}
+
+test "a drawing is always mended the same way, whatever else is going on" (
+  width: Medium,
+  height: Medium,
+  seed: Int,
+  other_seed: Int,
+) {
+  (drawing, other) = (scribble(width, height, seed), scribble(width, height, other_seed))
+  alone = mend_all(drawing)
+  var mender = Mender.new(List.filled(width, Wall.plain)), neighbor = Mender.new(other[0].floors)
+  for y, row in drawing {
+    _ = neighbor.push(other[y].sides, other[y].floors)
+    expect mender.finish(row.floors, row.floors) fails :row_does_not_fit
+    mended = if y == height - 1 {
+      mender.finish(row.sides, row.floors)
+    } else {
+      mender.push(row.sides, row.floors)
+    }
+
+    expect mended == alone[y]
+  }
 }
 
 test "a drawing that's already a maze is untouched" (width: Medium, height: Medium, seed: Int) {
@@ -95,6 +163,7 @@ test "every drawing of up to six cells keeps the rules" {
     drawing =
       List.filled_by(height, y => row_of(width, at => Wall.all[code / 3.pow(y * per_row + at) % 3]))
     expect_mended(drawing)
+    expect_only_needed_favorites_opened(drawing)
     if width <= 3 { expect_favorites_spared(drawing) }
   }
 }
