@@ -2,6 +2,7 @@
 // definitions are only used by claims and proofs.
 part proofs/maze
 
+import ./pieces
 import ./routes { Cell, Passage, connects, follows, has_no_loop, route, runs_between }
 import ./walls { Row, Wall }
 

@@ -53,6 +53,45 @@ pub proof fn no_way_around(maze: [Row], width: Int, others: [Passage], passage: 
   }
 }
 
+// It takes all but one as many new passages as there are pieces to make a perfect maze of them.
+pub proof fn a_perfect_maze_joins_pieces(
+  maze: [Row],
+  given: [Passage],
+  added: [Passage],
+  cells: [Cell],
+) {
+  require is_perfect(maze), pieces.are_apart(given, cells)
+  require every cell in cells { has_cell(maze, cell) }
+  require every passage: Passage {
+    if has_passage(maze, passage) { given.has(passage) or added.has(passage) }
+  }
+
+  claim cells.size <= added.size + 1
+
+  if cells.first() is some(hub) {
+    prove every cell in cells { connects(given + added, cell, hub) } by {
+      a_perfect_maze_is_connected(maze, given + added, cell, hub)
+    }
+
+    pieces.joining_takes_passages(given, added, cells, hub)
+  }
+}
+
+proof fn a_perfect_maze_is_connected(maze: [Row], passages: [Passage], start: Cell, end: Cell) {
+  require is_perfect(maze), has_cell(maze, start), has_cell(maze, end)
+  require every passage: Passage {
+    if has_passage(maze, passage) { passages.has(passage) }
+  }
+
+  claim connects(passages, start, end)
+
+  prove every walk: Walk {
+    if is_only_route(maze, walk, start, end) { connects(passages, start, end) }
+  } by {
+    routes.a_walk_stays_in_its_region(passages, walk.cells)
+  }
+}
+
 // The passages are all those of the maze's rows down to this one, apart from this one's floors.
 pub spec fn are_passages_above(passages: [Passage], maze: [Row], row: Int) -> Bool {
   every passage: Passage {

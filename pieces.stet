@@ -1,0 +1,82 @@
+// More graph theory for the proofs: how many passages it takes to join a drawing's pieces. A piece
+// is a set of cells that can reach each other and no others. Nothing here is compiled.
+import ./routes { Cell, Passage, connects, has_no_loop, region }
+
+// Each of these cells is in a different piece.
+pub spec fn are_apart(passages: [Passage], cells: [Cell]) -> Bool {
+  every j in 0..cells.size {
+    every i in 0..j { not connects(passages, cells[i], cells[j]) }
+  }
+}
+
+// The cell is in the lowest row of its piece, and is the furthest left there. A piece has only one
+// such cell, so counting them counts pieces.
+pub spec fn ends_piece(passages: [Passage], cell: Cell) -> Bool {
+  every other: Cell {
+    if connects(passages, cell, other) {
+      other.row < cell.row or (other.row == cell.row and not (0 <= other.column < cell.column))
+    }
+  }
+}
+
+pub spec fn ends_in_row(passages: [Passage], row: Int, width: Int) -> [Cell] {
+  claim every cell in result {
+    cell.row == row and 0 <= cell.column < width and ends_piece(passages, cell)
+  }
+
+  claim are_apart(passages, result)
+  claim result.size
+    == range_list(0, width).count(column => ends_piece(passages, Cell { row, column }))
+  decreases width
+
+  if width <= 0 { return [] }
+  last = Cell { row, column: width - 1 }
+  earlier = ends_in_row(passages, row, width - 1)
+  if ends_piece(passages, last) { earlier + [last] } else { earlier }
+}
+
+// If no passage crosses the border of the region that `inside` has by the `fence`, nothing that the
+// passages connect does.
+pub proof fn no_way_across(passages: [Passage], fence: [Passage], inside: Cell) {
+  require every passage in passages {
+    connects(fence, passage.from, inside) == connects(fence, passage.to, inside)
+  }
+
+  claim every cell: Cell {
+    connects(fence, region(passages, cell), inside) == connects(fence, cell, inside)
+  }
+
+  if passages.size > 0 { no_way_across(passages[..passages.size - 1], fence, inside) }
+}
+
+// Whatever `passages` connect, `others` do too, if they connect the two ends of each.
+pub proof fn connects_as_much(passages: [Passage], others: [Passage], a: Cell, b: Cell) {
+  require every passage in passages { connects(others, passage.from, passage.to) }
+  claim if connects(passages, a, b) { connects(others, a, b) }
+
+  no_way_across(passages, others, a)
+}
+
+// Each new passage joins at most two pieces into one.
+pub proof fn joining_takes_passages(
+  passages: [Passage],
+  added: [Passage],
+  cells: [Cell],
+  hub: Cell,
+) {
+  require are_apart(passages, cells)
+  require every cell in cells { connects(passages + added, cell, hub) }
+  claim cells.size <= added.size + 1
+  decreases added.size
+
+  if added.first() is some(next) {
+    prove passages + [next] + added[1..] == passages + added
+    match cells.find_where(cell => connects(passages, cell, next.to)) {
+      some(at) => joining_takes_passages(passages + [next], added[1..], cells.without(at), hub)
+      none => joining_takes_passages(passages + [next], added[1..], cells, hub)
+    }
+  } else {
+    prove passages + added == passages
+    if cells.size > 1 { prove connects(passages, cells[0], cells[1]) }
+  }
+}
