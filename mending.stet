@@ -96,6 +96,7 @@ fn scattered_spots(width: Size, seed: Int) -> List<Spot> {
 fn open_walls(edit regions: Regions, edit row: Row, order: [Spot], kind: Wall, is_last: Bool) {
   proved require is_draft(regions, row, is_last) and lists_every_spot(order, row.width())
   claim is_draft(regions, row, is_last) and only_opens(regions, row, old regions, old row, is_last)
+  claim unseals_a_region_with_each_gap(regions, row, old regions, old row)
   claim every spot in order {
     if row.at(spot) == kind { is_settled(regions, spot, is_last) }
   }
@@ -108,6 +109,7 @@ fn open_walls(edit regions: Regions, edit row: Row, order: [Spot], kind: Wall, i
 fn open_if_needed(edit regions: Regions, edit row: Row, spot: Spot, is_last: Bool) {
   proved require is_draft(regions, row, is_last) and fits(spot, row.width())
   claim is_draft(regions, row, is_last) and only_opens(regions, row, old regions, old row, is_last)
+  claim unseals_a_region_with_each_gap(regions, row, old regions, old row)
   claim is_settled(regions, spot, is_last)
 
   column = spot.column

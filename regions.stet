@@ -53,6 +53,15 @@ pub spec fn Regions.has_no_way_down(self) -> Bool {
   every column in 0..@width() { not @goes_down(column) }
 }
 
+// How many regions have no way down. Each is counted at its root.
+pub spec fn Regions.sealed_count(self) -> Int {
+  range_list(0, @width()).count(column => @is_sealed_root(column))
+}
+
+pub spec fn Regions.is_sealed_root(self, column: Int) -> Bool {
+  @root(column) == column and not @goes_down(column)
+}
+
 // One of these floors is open, and is in this column's region.
 pub spec fn Regions.has_gap(self, floors: [Wall], column: Int) -> Bool {
   any gap in 0..floors.size { floors[gap] == :open and @root(gap) == @root(column) }
@@ -92,12 +101,24 @@ pub fn Regions.join(edit self, column: Size) -> Bool {
     }
   }
 
+  claim @sealed_count()
+    == before.sealed_count()
+      - Int(result and not (before.goes_down(column) and before.goes_down(column + 1)))
+
   (left, right) = (@columns.find(column), @columns.find(column + 1))
-  if not @columns.union(column, column + 1) { return false }
+  if not @columns.union(column, column + 1) {
+    proof same_sealed_roots(before, self)
+    return false
+  }
 
   @ways_down[@columns.find(column)] = @ways_down[left] or @ways_down[right]
   @passages = proof_only(@passages + [across(@row, column)])
   proof one_more_passage(before.passages, across(@row, column), @row, @ways_down.size)
+  proof one_root_changes(
+    before,
+    self,
+    if before.goes_down(max(left, right)) { min(left, right) } else { max(left, right) },
+  )
   true
 }
 
@@ -105,6 +126,7 @@ pub fn Regions.has_way_down(edit self, column: Size) -> Bool {
   require column < @width()
   claim result == (old self).goes_down(column) and @has_same_passages(old self)
   claim every other in 0..@width() { @goes_down(other) == (old self).goes_down(other) }
+  claim @sealed_count() == (old self).sealed_count() by { same_sealed_roots(old self, self) }
 
   @ways_down[@columns.find(column)]
 }
@@ -116,7 +138,10 @@ pub fn Regions.add_way_down(edit self, column: Size) {
     @goes_down(other) == ((old self).goes_down(other) or @root(other) == @root(column))
   }
 
+  claim @sealed_count() == (old self).sealed_count() - Int(not (old self).goes_down(column))
+
   @ways_down[@columns.find(column)] = true
+  proof one_root_changes(old self, self, @root(column))
 }
 
 // Moves on to the next row, whose cells are connected only through these floors above them.

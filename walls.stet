@@ -75,6 +75,10 @@ pub fn spots(width: Size) -> List<Spot> {
   sides + floors
 }
 
+pub spec fn gaps(line: [Wall]) -> Int { line.count(wall => wall == :open) }
+
+pub spec fn Row.gaps(self) -> Int { gaps(@sides) + gaps(@floors) }
+
 pub spec fn fits(spot: Spot, width: Int) -> Bool {
   spot.column < if spot.place == :side { width - 1 } else { width }
 }

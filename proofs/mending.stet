@@ -77,6 +77,16 @@ spec fn only_opens(
     }
 }
 
+// No wall was opened for nothing.
+spec fn unseals_a_region_with_each_gap(
+  regions: Regions,
+  row: Row,
+  regions_before: Regions,
+  before: Row,
+) -> Bool {
+  row.gaps() - before.gaps() == regions_before.sealed_count() - regions.sealed_count()
+}
+
 proof fn a_settled_row_is_mended(regions: Regions, row: Row, is_last: Bool) {
   require is_draft(regions, row, is_last)
   require every spot: Spot {

@@ -81,3 +81,31 @@ proof fn floors_keep_cells_reachable(passages: [Passage], row: Int, floors: [Wal
 
   floors_extend_regions(passages, row, floors)
 }
+
+proof fn same_sealed_roots(before: Regions, after: Regions) {
+  require after.width() == before.width()
+  require every column in 0..before.width() {
+    after.is_sealed_root(column) == before.is_sealed_root(column)
+  }
+
+  claim after.sealed_count() == before.sealed_count()
+
+  one_root_changes(before, after, 0)
+}
+
+proof fn one_root_changes(before: Regions, after: Regions, root: Int) {
+  require after.width() == before.width() and 0 <= root < before.width()
+  require every column in 0..before.width() {
+    column == root or after.is_sealed_root(column) == before.is_sealed_root(column)
+  }
+
+  claim after.sealed_count() - Int(after.is_sealed_root(root))
+    == before.sealed_count() - Int(before.is_sealed_root(root))
+
+  count_differs_at(
+    range_list(0, before.width()),
+    root,
+    column => before.is_sealed_root(column),
+    column => after.is_sealed_root(column),
+  )
+}
