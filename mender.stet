@@ -5,6 +5,7 @@ must only panic explicitly
 
 part proofs/mender
 
+import ./fewest { spares_favorites }
 import ./maze { Drawing, has_gap, is_perfect, is_side_gap }
 import ./mending
 import ./paper
@@ -69,6 +70,10 @@ export fn Mender.push(edit self, sides: [Wall], floors: [Wall]) -> MendedRow fai
   claim @top == old @top
   claim if succeeds { result.number == (old @printed).size }
   claim if succeeds { only_opens_or_closes(sides, floors, result.walls) }
+  claim if succeeds {
+    spares_favorites(old @printed, sides, floors, false, result.walls)
+  }
+
   claim if succeeds { lists_changes(result.changes, sides, floors, result.walls) }
   claim if succeeds {
     shows_mended_row(result.text.bytes, @top, result.number, sides, floors, result.walls)
@@ -90,6 +95,10 @@ export fn Mender.finish(edit self, sides: [Wall], floors: [Wall]) -> MendedRow f
   claim @top == old @top
   claim if succeeds { result.number == (old @printed).size }
   claim if succeeds { only_opens_or_closes(sides, floors, result.walls) }
+  claim if succeeds {
+    spares_favorites(old @printed, sides, floors, true, result.walls)
+  }
+
   claim if succeeds { lists_changes(result.changes, sides, floors, result.walls) }
   claim if succeeds {
     shows_mended_row(result.text.bytes, @top, result.number, sides, floors, result.walls)
@@ -114,6 +123,10 @@ fn Mender.add_row(edit self, sides: [Wall], floors: [Wall], is_last: Bool) -> Me
   claim @top == old @top
   claim if succeeds { result.number == (old @printed).size }
   claim if succeeds { only_opens_or_closes(sides, floors, result.walls) }
+  claim if succeeds {
+    spares_favorites(old @printed, sides, floors, is_last, result.walls)
+  }
+
   claim if succeeds { lists_changes(result.changes, sides, floors, result.walls) }
   claim if succeeds {
     shows_mended_row(result.text.bytes, @top, result.number, sides, floors, result.walls)
@@ -137,6 +150,7 @@ fn Mender.add_row(edit self, sides: [Wall], floors: [Wall], is_last: Bool) -> Me
     prove mending.is_next_in_maze(drawing.rows, above, drawn, is_last)
   }
 
+  proof rivals_can_follow(@printed, above, is_last)
   if is_last {
     proof last_row_makes_a_tree(@printed, printed, above, @regions)
     @is_finished = true

@@ -1,10 +1,12 @@
 // Decides which walls of one row to close and which to open.
-part proofs/mending
+part proofs/mending, proofs/sparing
 
 import random
-import ./maze { Drawing, has_gap, is_perfect, is_rectangle, is_side_gap }
-import ./regions { Regions }
-import ./routes { Cell, Passage }
+import ./fewest { favorites_opened, just_favorites, opened, openings }
+import ./pieces { ends_in_row, ends_piece }
+import ./maze { Drawing, across, down, has_gap, has_passage, is_perfect, is_rectangle, is_side_gap }
+import ./regions { Regions, later_cells_are_alone }
+import ./routes { Cell, Passage, connects }
 import ./walls { Row, Spot, Wall, fits, lists_every_spot, only_opens_or_closes }
 
 // Returns the row as it should be printed, and adds its passages to `regions`. Each region is left
@@ -25,6 +27,13 @@ pub fn mend(edit regions: Regions, drawn: Row, seed: Int, is_last: Bool) -> Row 
     if is_next_in_maze(drawing.rows, old regions, drawn, is_last) { result == drawn }
   }
 
+  claim every rival: Drawing {
+    if can_follow(rival.rows, old regions, is_last) {
+      favorites_opened(drawn.sides, drawn.floors, result)
+        <= favorites_opened(drawn.sides, drawn.floors, rival.rows[regions.row])
+    }
+  }
+
   var row = copy drawn
   close_loops(edit regions, edit row)
 
@@ -41,8 +50,11 @@ pub fn mend(edit regions: Regions, drawn: Row, seed: Int, is_last: Bool) -> Row 
   // As in Kruskal's algorithm, trying every plain wall first opens the fewest favorites.
   order = scattered_spots(row.width(), seed)
   open_walls(edit regions, edit row, order, :plain, is_last)
+  spec spared = Draft { regions, row }
+  prove has_added_sides(regions, old regions, row) and needs_only_favorites(spared, drawn, is_last)
   open_walls(edit regions, edit row, order, :favorite, is_last)
   proof a_settled_row_is_mended(regions, row, is_last)
+  proof no_rival_spares_more(old regions, drawn, spared, Draft { regions, row }, is_last)
   row
 }
 
@@ -97,6 +109,7 @@ fn open_walls(edit regions: Regions, edit row: Row, order: [Spot], kind: Wall, i
   proved require is_draft(regions, row, is_last) and lists_every_spot(order, row.width())
   claim is_draft(regions, row, is_last) and only_opens(regions, row, old regions, old row, is_last)
   claim unseals_a_region_with_each_gap(regions, row, old regions, old row)
+  claim leaves_other_kinds(row, old row, kind)
   claim every spot in order {
     if row.at(spot) == kind { is_settled(regions, spot, is_last) }
   }
@@ -110,6 +123,7 @@ fn open_if_needed(edit regions: Regions, edit row: Row, spot: Spot, is_last: Boo
   proved require is_draft(regions, row, is_last) and fits(spot, row.width())
   claim is_draft(regions, row, is_last) and only_opens(regions, row, old regions, old row, is_last)
   claim unseals_a_region_with_each_gap(regions, row, old regions, old row)
+  claim leaves_other_kinds(row, old row, (old row).at(spot))
   claim is_settled(regions, spot, is_last)
 
   column = spot.column
@@ -138,11 +152,15 @@ pub spec fn has_added_sides(regions: Regions, start: Regions, row: Row) -> Bool 
     }
 }
 
-// The rows are a perfect maze, `regions` knows its passages above `drawn`, and `is_last` is right.
 pub spec fn is_next_in_maze(rows: [Row], regions: Regions, drawn: Row, is_last: Bool) -> Bool {
+  can_follow(rows, regions, is_last) and rows[regions.row] == drawn
+}
+
+// The rows are a perfect maze, `regions` knows its passages above this row, and `is_last` is right.
+pub spec fn can_follow(rows: [Row], regions: Regions, is_last: Bool) -> Bool {
   is_perfect(rows)
     and is_rectangle(rows, regions.width())
-    and rows.get(regions.row) == drawn
+    and regions.row < rows.size
     and is_last == (regions.row + 1 == rows.size)
     and every passage: Passage {
       regions.passages.has(passage) == (has_gap(rows, passage) and passage.from.row < regions.row)

@@ -21,3 +21,12 @@ proof fn last_row_makes_a_tree(rows: [Row], last: Row, above: Regions, tied: Reg
 
   maze.a_tree_is_perfect(rows + [last], tied.passages, corner)
 }
+
+proof fn rivals_can_follow(rows: [Row], above: Regions, is_last: Bool) {
+  require remembers(above, rows)
+  claim every rival: Drawing {
+    if fewest.carries_on(rival.rows, rows, above.width(), is_last) {
+      mending.can_follow(rival.rows, above, is_last)
+    }
+  }
+}

@@ -9,7 +9,8 @@ spec fn is_joined(regions: Regions, column: Int) -> Bool {
 // row's have to go down.
 spec fn is_settled(regions: Regions, spot: Spot, is_last: Bool) -> Bool {
   match spot.place {
-    :side => not is_last or is_joined(regions, spot.column)
+    :side => is_joined(regions, spot.column)
+      or (not is_last and regions.goes_down(spot.column) and regions.goes_down(spot.column + 1))
     :floor => is_last or regions.goes_down(spot.column)
   }
 }
@@ -75,6 +76,11 @@ spec fn only_opens(
     and every column in 0..row.floors.size {
       if regions_before.goes_down(column) { regions.goes_down(column) }
     }
+}
+
+spec fn leaves_other_kinds(row: Row, before: Row, kind: Wall) -> Bool {
+  (every column, wall in before.sides { wall == kind or row.sides.get(column) == wall })
+    and every column, wall in before.floors { wall == kind or row.floors.get(column) == wall }
 }
 
 // No wall was opened for nothing.

@@ -26,7 +26,7 @@ spec fn is_under_gap(cell: Cell, row: Int, floors: [Wall]) -> Bool {
   cell.row == row + 1 and 0 <= cell.column < floors.size and floors[cell.column] == :open
 }
 
-proof fn later_cells_are_alone(passages: [Passage], row: Int) {
+pub proof fn later_cells_are_alone(passages: [Passage], row: Int) {
   require ends_by(passages, row)
   claim every cell: Cell {
     if cell.row > row { region(passages, cell) == cell } else { region(passages, cell).row <= row }

@@ -1,0 +1,42 @@
+// What it means to open the fewest favorites. These definitions are only used by claims and proofs,
+// and compare the mender with every perfect maze that could have been printed in its place.
+part proofs/fewest
+
+import ./maze { Drawing, across, down, has_passage, is_perfect, is_rectangle }
+import ./routes { Passage }
+import ./walls { Place, Row, Wall, gaps }
+
+// No perfect maze that begins with the rows above opens fewer of this row's favorites, whatever it
+// does to this row's other walls and to the rows below.
+pub spec fn spares_favorites(
+  above: [Row],
+  sides: [Wall],
+  floors: [Wall],
+  is_last: Bool,
+  printed: Row,
+) -> Bool {
+  every rival: Drawing {
+    if carries_on(rival.rows, above, floors.size, is_last) {
+      favorites_opened(sides, floors, printed)
+        <= favorites_opened(sides, floors, rival.rows[above.size])
+    }
+  }
+}
+
+// A perfect maze that has another row after those above, and ends there just if that's the last.
+pub spec fn carries_on(rows: [Row], above: [Row], width: Int, is_last: Bool) -> Bool {
+  is_perfect(rows)
+    and is_rectangle(rows, width)
+    and above.is_prefix_of(rows)
+    and above.size < rows.size
+    and is_last == (above.size + 1 == rows.size)
+}
+
+pub spec fn favorites_opened(sides: [Wall], floors: [Wall], printed: Row) -> Int {
+  favorites_opened_in(sides, printed.sides) + favorites_opened_in(floors, printed.floors)
+}
+
+pub spec fn favorites_opened_in(drawn: [Wall], printed: [Wall]) -> Int {
+  range_list(0, printed.size)
+    .count(column => drawn.get(column) == :favorite and printed[column] == :open)
+}
