@@ -2,8 +2,12 @@
 // and compare the mender with every perfect maze that could have been printed in its place.
 part proofs/fewest
 
-import ./maze { Drawing, across, down, has_passage, is_perfect, is_rectangle }
-import ./routes { Passage }
+import ./maze {
+  Drawing, a_perfect_maze_has_no_loop, a_perfect_maze_joins_pieces, across, down, has_no_repeat,
+  has_passage, is_perfect, is_rectangle,
+}
+import ./pieces
+import ./routes { Cell, Passage, region }
 import ./walls { Place, Row, Wall, gaps }
 
 // No perfect maze that begins with the rows above opens fewer of this row's favorites, whatever it

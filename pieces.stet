@@ -80,3 +80,57 @@ pub proof fn joining_takes_passages(
     if cells.size > 1 { prove connects(passages, cells[0], cells[1]) }
   }
 }
+
+// One cell of each piece that ends in the first `height` rows.
+pub spec fn piece_ends(passages: [Passage], width: Int, height: Int) -> [Cell] {
+  claim every cell in result {
+    is_inside(cell, width, height) and ends_piece(passages, cell)
+  }
+
+  claim are_apart(passages, result)
+  decreases height
+
+  if height <= 0 { return [] }
+  piece_ends(passages, width, height - 1) + ends_in_row(passages, height - 1, width)
+}
+
+pub spec fn is_inside(cell: Cell, width: Int, height: Int) -> Bool {
+  0 <= cell.row < height and 0 <= cell.column < width
+}
+
+pub spec fn stays_inside(passages: [Passage], width: Int, height: Int) -> Bool {
+  every passage in passages {
+    is_inside(passage.from, width, height) and is_inside(passage.to, width, height)
+  }
+}
+
+// For each passage, the cell that stood for a region until that passage joined it to another.
+pub spec fn absorbed(passages: [Passage]) -> [Cell] {
+  claim result.size == passages.size
+
+  last = passages.last() else return []
+  earlier = passages[..passages.size - 1]
+  absorbed(earlier) + [region(earlier, last.to)]
+}
+
+// Passages that make no loop have a different cell each, and those that stand for regions are left
+// over.
+pub proof fn each_passage_absorbs_a_cell(passages: [Passage], width: Int, height: Int) {
+  require has_no_loop(passages), stays_inside(passages, width, height)
+  claim are_apart([], absorbed(passages))
+  claim every cell in absorbed(passages) {
+    is_inside(cell, width, height) and region(passages, cell) != cell
+  }
+
+  claim every cell: Cell {
+    region(passages, region(passages, cell)) == region(passages, cell)
+  }
+
+  claim every cell: Cell {
+    if is_inside(cell, width, height) { is_inside(region(passages, cell), width, height) }
+  }
+
+  if passages.size > 0 {
+    each_passage_absorbs_a_cell(passages[..passages.size - 1], width, height)
+  }
+}

@@ -30,6 +30,7 @@ pub spec fn openings(
         and passage == passage_at(row, place, passage.from.column))
   }
 
+  claim has_no_repeat(result)
   decreases count
 
   if count <= 0 { return [] }
@@ -70,6 +71,7 @@ pub spec fn new_passages(before: [Row], after: [Row], count: Int) -> [Passage] {
         and not has_passage(before, passage))
   }
 
+  claim has_no_repeat(result)
   decreases count
 
   if count <= 0 { return [] }
@@ -94,4 +96,17 @@ spec fn sides_at(maze: [Row], y: Int) -> [Wall] {
 // The bottom edge isn't between two cells, so it's left out.
 spec fn inner_floors_at(maze: [Row], y: Int) -> [Wall] {
   if 0 <= y < maze.size - 1 { maze[y].floors } else { [] }
+}
+
+// Every perfect maze of one size has as many passages as any other.
+pub proof fn no_maze_has_more_passages(maze: [Row], rival: [Row], width: Int) {
+  require is_perfect(maze), is_rectangle(maze, width), is_perfect(rival), is_rectangle(rival, width)
+  require rival.size == maze.size >= 1
+  claim passages_of(rival).size <= passages_of(maze).size
+
+  tree = passages_of(rival)
+  a_perfect_maze_has_no_loop(rival, width, tree)
+  pieces.each_passage_absorbs_a_cell(tree, width, maze.size)
+  cells = pieces.absorbed(tree) + [region(tree, Cell { row: 0, column: 0 })]
+  a_perfect_maze_joins_pieces(maze, [], passages_of(maze), cells)
 }

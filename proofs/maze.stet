@@ -53,6 +53,24 @@ pub proof fn no_way_around(maze: [Row], width: Int, others: [Passage], passage: 
   }
 }
 
+pub proof fn a_perfect_maze_has_no_loop(maze: [Row], width: Int, passages: [Passage]) {
+  require is_perfect(maze), is_rectangle(maze, width), has_no_repeat(passages)
+  require every passage in passages { has_passage(maze, passage) }
+  claim has_no_loop(passages)
+
+  if passages.last() is some(last) {
+    earlier = passages[..passages.size - 1]
+    a_perfect_maze_has_no_loop(maze, width, earlier)
+    no_way_around(maze, width, earlier, last)
+  }
+}
+
+pub spec fn has_no_repeat(passages: [Passage]) -> Bool {
+  every j in 0..passages.size {
+    every i in 0..j { passages[i] != passages[j] }
+  }
+}
+
 // It takes all but one as many new passages as there are pieces to make a perfect maze of them.
 pub proof fn a_perfect_maze_joins_pieces(
   maze: [Row],
