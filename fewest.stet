@@ -1,5 +1,6 @@
-// What it means to open the fewest favorites. These definitions are only used by claims and proofs,
-// and compare the mender with every perfect maze that could have been printed in its place.
+// What it means to alter the fewest walls, and to open the fewest favorites. These definitions are
+// only used by claims and proofs, and compare the mender with every maze that it could have
+// printed.
 part proofs/fewest
 
 import ./maze {
@@ -8,7 +9,30 @@ import ./maze {
 }
 import ./pieces
 import ./routes { Cell, Passage, region }
-import ./walls { Place, Row, Wall, gaps }
+import ./walls { Place, Row, Wall, gaps, only_opens_or_closes, only_opens_or_closes_sides }
+
+// No perfect maze of this size is closer to the drawing, even one by someone who saw all of it
+// first.
+pub spec fn alters_fewest(drawing: [Row], printed: [Row], width: Int) -> Bool {
+  every rival: Drawing {
+    if is_perfect(rival.rows)
+        and is_rectangle(rival.rows, width)
+        and rival.rows.size == drawing.size {
+      walls_altered(drawing, printed) <= walls_altered(drawing, rival.rows)
+    }
+  }
+}
+
+pub spec fn walls_altered(drawing: [Row], maze: [Row]) -> Int {
+  range_list(0, min(drawing.size, maze.size)).sum(
+    y => differences(drawing[y].sides, maze[y].sides)
+      + differences(drawing[y].floors, maze[y].floors)
+  )
+}
+
+pub spec fn differences(drawn: [Wall], printed: [Wall]) -> Int {
+  range_list(0, printed.size).count(column => drawn.get(column) != printed[column])
+}
 
 // No perfect maze that begins with the rows above opens fewer of this row's favorites, whatever it
 // does to this row's other walls and to the rows below.

@@ -99,7 +99,7 @@ spec fn inner_floors_at(maze: [Row], y: Int) -> [Wall] {
 }
 
 // Every perfect maze of one size has as many passages as any other.
-pub proof fn no_maze_has_more_passages(maze: [Row], rival: [Row], width: Int) {
+proof fn no_maze_has_more_passages(maze: [Row], rival: [Row], width: Int) {
   require is_perfect(maze), is_rectangle(maze, width), is_perfect(rival), is_rectangle(rival, width)
   require rival.size == maze.size >= 1
   claim passages_of(rival).size <= passages_of(maze).size
@@ -109,4 +109,105 @@ pub proof fn no_maze_has_more_passages(maze: [Row], rival: [Row], width: Int) {
   pieces.each_passage_absorbs_a_cell(tree, width, maze.size)
   cells = pieces.absorbed(tree) + [region(tree, Cell { row: 0, column: 0 })]
   a_perfect_maze_joins_pieces(maze, [], passages_of(maze), cells)
+}
+
+pub spec fn opened_in_row(drawn: Row, printed: Row) -> Int {
+  opened(drawn.sides, printed.sides) + opened(drawn.floors, printed.floors)
+}
+
+pub spec fn walls_opened(drawing: [Row], maze: [Row]) -> Int {
+  range_list(0, min(drawing.size, maze.size)).sum(y => opened_in_row(drawing[y], maze[y]))
+}
+
+pub spec fn is_mending_of(maze: [Row], drawing: [Row]) -> Bool {
+  maze.size == drawing.size
+    and every y, drawn in drawing { only_opens_or_closes(drawn.sides, drawn.floors, maze[y]) }
+}
+
+pub proof fn one_more_row(drawing: [Row], maze: [Row], drawn: Row, printed: Row) {
+  require maze.size == drawing.size
+  claim walls_opened(drawing + [drawn], maze + [printed])
+    == walls_opened(drawing, maze) + opened_in_row(drawn, printed)
+  claim walls_altered(drawing + [drawn], maze + [printed])
+    == walls_altered(drawing, maze)
+      + differences(drawn.sides, printed.sides)
+      + differences(drawn.floors, printed.floors)
+}
+
+proof fn one_more_row_of_passages(before: [Row], after: [Row], y: Int) {
+  require y >= 0
+  claim new_passages(before, after, y + 1).size
+    == new_passages(before, after, y).size
+      + opened(sides_at(before, y), sides_at(after, y))
+      + opened(inner_floors_at(before, y), inner_floors_at(after, y))
+}
+
+// Counts the walls that were closed by way of those that were opened, and how many gaps that left.
+proof fn differences_in_a_line(before: [Wall], after: [Wall]) {
+  require after.size == before.size
+
+  spec opened_or_closed = 2 * opened(before, after) + opened([], before) - opened([], after)
+  claim differences(before, after) >= opened_or_closed
+  claim if only_opens_or_closes_sides(before, after) {
+    differences(before, after) == opened_or_closed
+  }
+}
+
+// The same, for the first `count` rows.
+proof fn differences_in_rows(drawing: [Row], maze: [Row], width: Int, count: Int) {
+  require is_rectangle(drawing, width), is_rectangle(maze, width), maze.size == drawing.size
+  require 0 <= count <= maze.size
+
+  spec altered = walls_altered(drawing[..count], maze[..count])
+  spec opened_or_closed = 2 * new_passages(drawing, maze, count).size
+    + new_passages([], drawing, count).size
+    - new_passages([], maze, count).size
+  claim altered >= opened_or_closed
+  claim if is_mending_of(maze, drawing) and maze.last()?.floors == drawing.last()?.floors {
+    altered == opened_or_closed
+  }
+
+  claim new_passages(drawing, maze, count).size <= walls_opened(drawing[..count], maze[..count])
+
+  decreases count
+
+  if count > 0 {
+    y = count - 1
+    differences_in_rows(drawing, maze, width, y)
+    differences_in_a_line(drawing[y].sides, maze[y].sides)
+    differences_in_a_line(drawing[y].floors, maze[y].floors)
+    one_more_row(drawing[..y], maze[..y], drawing[y], maze[y])
+    prove drawing[..count] == drawing[..y] + [drawing[y]] and maze[..count] == maze[..y] + [maze[y]]
+    one_more_row_of_passages(drawing, maze, y)
+    one_more_row_of_passages([], drawing, y)
+    one_more_row_of_passages([], maze, y)
+  }
+}
+
+// A rival has to open as many walls to join the drawing's pieces. It ends up with no more passages,
+// so it has to close as many too.
+pub proof fn an_opening_per_piece_is_fewest(drawing: [Row], printed: [Row], width: Int) {
+  require drawing.size >= 1, is_rectangle(drawing, width), is_perfect(printed)
+  require is_mending_of(printed, drawing), printed.last()?.floors == drawing.last()?.floors
+  require walls_opened(drawing, printed)
+    < pieces.piece_ends(passages_of(drawing), width, drawing.size).size
+  claim alters_fewest(drawing, printed, width)
+
+  height = drawing.size
+  differences_in_rows(drawing, printed, width, height)
+  prove every rival: Drawing {
+    if is_perfect(rival.rows) and is_rectangle(rival.rows, width) and rival.rows.size == height {
+      walls_altered(drawing, printed) <= walls_altered(drawing, rival.rows)
+    }
+  } by {
+    differences_in_rows(drawing, rival.rows, width, height)
+    no_maze_has_more_passages(printed, rival.rows, width)
+    ends = pieces.piece_ends(passages_of(drawing), width, height)
+    a_perfect_maze_joins_pieces(
+      rival.rows,
+      passages_of(drawing),
+      new_passages(drawing, rival.rows, height),
+      ends,
+    )
+  }
 }
