@@ -2,7 +2,7 @@
 part proofs/mending, proofs/sparing
 
 import random
-import ./fewest { favorites_opened, just_favorites, opened, openings }
+import ./fewest { favorites_opened, just_favorites, opened, opened_in_row, openings, passages_of }
 import ./pieces { ends_in_row, ends_piece }
 import ./maze { Drawing, across, down, has_gap, has_passage, is_perfect, is_rectangle, is_side_gap }
 import ./regions { Regions, later_cells_are_alone }
@@ -34,11 +34,25 @@ pub fn mend(edit regions: Regions, drawn: Row, seed: Int, is_last: Bool) -> Row 
     }
   }
 
+  // Each wall is opened for a piece of the drawing that ends in this row, whatever is drawn below.
+  claim every drawing: Drawing {
+    if is_next_in_drawing(drawing.rows, old regions, drawn, is_last) {
+      opened_in_row(drawn, result) + Int(is_last)
+        <= ends_in_row(passages_of(drawing.rows), regions.row, drawn.width()).size
+    }
+  }
+
+  // A passage is only closed if there's another way.
+  claim every column, side in drawn.sides {
+    if side == :open { regions.root(column) == regions.root(column + 1) }
+  }
+
   var row = copy drawn
   close_loops(edit regions, edit row)
 
   // The last row's floors are the maze's bottom edge, so a gap there leads to no other cell.
   if not is_last { note_ways_down(edit regions, row.floors) }
+  spec closed = Draft { regions, row }
   prove every drawing: Drawing {
     if is_next_in_maze(drawing.rows, old regions, drawn, is_last) {
       row == drawn and needs_no_opening(regions, is_last)
@@ -54,6 +68,7 @@ pub fn mend(edit regions: Regions, drawn: Row, seed: Int, is_last: Bool) -> Row 
   prove has_added_sides(regions, old regions, row) and needs_only_favorites(spared, drawn, is_last)
   open_walls(edit regions, edit row, order, :favorite, is_last)
   proof a_settled_row_is_mended(regions, row, is_last)
+  proof each_opening_is_for_a_piece(old regions, drawn, closed, Draft { regions, row }, is_last)
   proof no_rival_spares_more(old regions, drawn, spared, Draft { regions, row }, is_last)
   row
 }
@@ -149,6 +164,17 @@ pub spec fn has_added_sides(regions: Regions, start: Regions, row: Row) -> Bool 
     and every passage: Passage {
       regions.passages.has(passage)
         == (start.passages.has(passage) or is_side_gap(row.sides, start.row, passage))
+    }
+}
+
+// The regions connect whatever these rows do above `drawn`, and `is_last` is right.
+pub spec fn is_next_in_drawing(rows: [Row], regions: Regions, drawn: Row, is_last: Bool) -> Bool {
+  rows.get(regions.row) == drawn
+    and is_last == (regions.row + 1 == rows.size)
+    and every passage: Passage {
+      if has_gap(rows, passage) and passage.from.row < regions.row {
+        connects(regions.passages, passage.from, passage.to)
+      }
     }
 }
 

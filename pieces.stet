@@ -134,3 +134,18 @@ pub proof fn each_passage_absorbs_a_cell(passages: [Passage], width: Int, height
     each_passage_absorbs_a_cell(passages[..passages.size - 1], width, height)
   }
 }
+
+pub proof fn more_passages_connect_more(passages: [Passage], more: [Passage]) {
+  require every passage in passages { more.has(passage) }
+  claim every passage: Passage {
+    if connects(passages, passage.from, passage.to) { connects(more, passage.from, passage.to) }
+  } by {
+    connects_as_much(passages, more, passage.from, passage.to)
+  }
+
+  claim every passage in more { connects(more, passage.from, passage.to) }
+
+  prove every passage in more { connects(more, passage.from, passage.to) } by {
+    routes.linked_cells_connect(more, passage.from, passage.to)
+  }
+}

@@ -132,3 +132,36 @@ proof fn no_rival_spares_more(
   fewest.each_opening_adds_a_gap(just_favorites(drawn.floors), spared.row.floors, done.row.floors)
   one_region_stays_sealed(done.regions, done.row, is_last)
 }
+
+// `closed` is the row just after its loops were closed.
+proof fn each_opening_is_for_a_piece(
+  above: Regions,
+  drawn: Row,
+  closed: Draft,
+  done: Draft,
+  is_last: Bool,
+) {
+  require has_added_sides(closed.regions, above, closed.row),
+    only_closes_loops(closed.regions, closed.row, drawn)
+  require is_draft(closed.regions, closed.row, is_last), is_draft(done.regions, done.row, is_last)
+  require walls.only_opens_walls(closed.row.sides, done.row.sides),
+    walls.only_opens_walls(closed.row.floors, done.row.floors)
+  require unseals_a_region_with_each_gap(done.regions, done.row, closed.regions, closed.row)
+  claim every drawing: Drawing {
+    if is_next_in_drawing(drawing.rows, above, drawn, is_last) {
+      opened_in_row(drawn, done.row) + Int(is_last)
+        <= ends_in_row(passages_of(drawing.rows), above.row, drawn.width()).size
+    }
+  } by {
+    prove every passage in passages_of(drawing.rows) {
+      breaks_no_seal(closed.regions, passage, is_last)
+    }
+
+    sealed_regions_end_pieces(closed.regions, passages_of(drawing.rows), is_last)
+  }
+
+  pieces.more_passages_connect_more(above.passages, closed.regions.passages)
+  fewest.each_opening_adds_a_gap(drawn.sides, closed.row.sides, done.row.sides)
+  fewest.each_opening_adds_a_gap(drawn.floors, closed.row.floors, done.row.floors)
+  one_region_stays_sealed(done.regions, done.row, is_last)
+}
