@@ -5,13 +5,16 @@ must only panic explicitly
 
 part proofs/mender
 
-import ./fewest { spares_favorites }
+import ./fewest {
+  alters_fewest, is_mending_of, opened_in_row, passages_of, spares_favorites, walls_opened,
+}
 import ./maze { Drawing, has_gap, is_perfect, is_side_gap }
 import ./mending
 import ./paper
+import ./pieces { ends_in_row, piece_ends }
 import ./reading { shows_mended_row }
 import ./regions { Regions, Width }
-import ./routes { Cell, Passage }
+import ./routes { Cell, Passage, connects }
 import ./walls { Change, Row, Wall, lists_changes, only_opens_or_closes }
 
 // Why a call was refused. A refused call changes nothing.
@@ -39,19 +42,29 @@ pub type Mender {
   pub readonly top: List<Wall>,
   regions: Regions,
   pub readonly is_finished: Bool = false,
-  // The rows that have been returned. Only the proofs have this.
+  // The rows that have been accepted, and those that were returned. Only the proofs have these.
+  pub readonly drawn: ProofOnly<List<Row>> = proof_only([]),
   pub readonly printed: ProofOnly<List<Row>> = proof_only([]),
 }
   // The finished maze has exactly one route between any two cells.
   claim if @is_finished { is_perfect(@printed) }
+  // No such maze could be made of the drawing by altering fewer walls.
+  claim if @is_finished { alters_fewest(@drawn, @printed, @top.size) }
+  claim is_mending_of(@printed, @drawn)
   claim @regions.width() == @top.size and every row in @printed { row.width() == @top.size }
   claim if not @is_finished { remembers(@regions, @printed) }
+  claim if not @is_finished {
+    keeps_drawn_routes(@regions, @drawn) and has_opened_only_for_pieces(@drawn, @printed, @top.size)
+  }
 
 // Starts a maze with this top edge, which has a wall for each column. Leave a gap for the way in.
 export fn Mender.new(top: [Wall]) -> Mender fails Problem {
   claim succeeds == (1 <= top.size <= 1 << 32)
   claim if succeeds {
-    result.top == top and result.printed.is_empty() and not result.is_finished
+    result.top == top
+      and result.drawn.is_empty()
+      and result.printed.is_empty()
+      and not result.is_finished
   }
 
   width = Width.of(top.size) else fail :bad_width
@@ -68,6 +81,7 @@ export fn Mender.push(edit self, sides: [Wall], floors: [Wall]) -> MendedRow fai
   claim succeeds == (old self).accepts(sides, floors)
   claim if fails { identical(self, old self) }
   claim @top == old @top
+  claim if succeeds { @drawn == old @drawn + [Row { sides, floors }] }
   claim if succeeds { result.number == (old @printed).size }
   claim if succeeds { only_opens_or_closes(sides, floors, result.walls) }
   claim if succeeds {
@@ -93,6 +107,7 @@ export fn Mender.finish(edit self, sides: [Wall], floors: [Wall]) -> MendedRow f
   claim succeeds == (old self).accepts(sides, floors)
   claim if fails { identical(self, old self) }
   claim @top == old @top
+  claim if succeeds { @drawn == old @drawn + [Row { sides, floors }] }
   claim if succeeds { result.number == (old @printed).size }
   claim if succeeds { only_opens_or_closes(sides, floors, result.walls) }
   claim if succeeds {
@@ -121,6 +136,7 @@ fn Mender.add_row(edit self, sides: [Wall], floors: [Wall], is_last: Bool) -> Me
   claim succeeds == (old self).accepts(sides, floors)
   claim if fails { identical(self, old self) }
   claim @top == old @top
+  claim if succeeds { @drawn == old @drawn + [Row { sides, floors }] }
   claim if succeeds { result.number == (old @printed).size }
   claim if succeeds { only_opens_or_closes(sides, floors, result.walls) }
   claim if succeeds {
@@ -151,13 +167,19 @@ fn Mender.add_row(edit self, sides: [Wall], floors: [Wall], is_last: Bool) -> Me
   }
 
   proof rivals_can_follow(@printed, above, is_last)
+  proof drawings_can_follow(@drawn, drawn, above, is_last)
   if is_last {
     proof last_row_makes_a_tree(@printed, printed, above, @regions)
+    proof last_row_alters_fewest(@drawn, @printed, drawn, printed)
     @is_finished = true
   } else {
+    spec mended = @regions
     @regions.descend(printed.floors)
+    proof drawn_routes_go_on(@drawn, drawn, printed, above, mended, @regions)
+    proof openings_add_up(@drawn, @printed, drawn, printed)
   }
 
+  @drawn = proof_only(@drawn + [drawn])
   @printed = proof_only(@printed + [printed])
 
   var text = if number == 0 { paper.edge_text(@top) } else { "" }

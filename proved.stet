@@ -1,5 +1,6 @@
 // The promises about a whole drawing, proved of the same calls that a C program makes. This isn't
 // part of the built library.
+import ./fewest { alters_fewest }
 import ./maze { Drawing, is_perfect, is_rectangle }
 import ./mender { Mender }
 import ./walls { Row, Wall }
@@ -16,9 +17,13 @@ pub fn print_drawing(top: [Wall], drawing: [Row]) -> List<Row> {
   // A drawing that's already such a maze comes through untouched.
   claim if is_perfect(drawing) { succeeds and result == drawing }
 
+  // No maze could be made of the drawing by altering fewer walls.
+  claim succeeds and alters_fewest(drawing, result, top.size)
+
   var mender = Mender.new(top), paper = List<Row>()
   for at, row in drawing {
     invariant mender.top == top and mender.printed == paper and paper.size == at
+    invariant mender.drawn == drawing[..at]
     invariant mender.is_finished == (at == drawing.size)
     invariant if is_perfect(drawing) { paper == drawing[..at] }
 
