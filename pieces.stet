@@ -53,8 +53,6 @@ pub proof fn no_way_across(passages: [Passage], fence: [Passage], inside: Cell) 
 pub proof fn connects_as_much(passages: [Passage], others: [Passage], a: Cell, b: Cell) {
   require every passage in passages { connects(others, passage.from, passage.to) }
   claim if connects(passages, a, b) { connects(others, a, b) }
-
-  no_way_across(passages, others, a)
 }
 
 // Each new passage joins at most two pieces into one.
@@ -70,14 +68,10 @@ pub proof fn joining_takes_passages(
   decreases added.size
 
   if added.first() is some(next) {
-    prove passages + [next] + added[1..] == passages + added
     match cells.find_where(cell => connects(passages, cell, next.to)) {
       some(at) => joining_takes_passages(passages + [next], added[1..], cells.without(at), hub)
       none => joining_takes_passages(passages + [next], added[1..], cells, hub)
     }
-  } else {
-    prove passages + added == passages
-    if cells.size > 1 { prove connects(passages, cells[0], cells[1]) }
   }
 }
 

@@ -126,7 +126,7 @@ pub fn Regions.has_way_down(edit self, column: Size) -> Bool {
   require column < @width()
   claim result == (old self).goes_down(column) and @has_same_passages(old self)
   claim every other in 0..@width() { @goes_down(other) == (old self).goes_down(other) }
-  claim @sealed_count() == (old self).sealed_count() by { same_sealed_roots(old self, self) }
+  claim @sealed_count() == (old self).sealed_count()
 
   @ways_down[@columns.find(column)]
 }

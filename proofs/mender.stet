@@ -15,9 +15,6 @@ proof fn last_row_makes_a_tree(rows: [Row], last: Row, above: Regions, tied: Reg
   claim is_perfect(rows + [last])
 
   corner = Cell { row: rows.size, column: 0 }
-  prove every column in 0..last.width() {
-    routes.connects(tied.passages, Cell { row: rows.size, column }, corner)
-  }
 
   maze.a_tree_is_perfect(rows + [last], tied.passages, corner)
 }
@@ -119,7 +116,6 @@ proof fn last_row_alters_fewest(drawing: [Row], rows: [Row], drawn: Row, printed
   claim alters_fewest(drawing + [drawn], rows + [printed], drawn.width())
 
   whole = Drawing { rows: drawing + [drawn] }
-  prove goes_on_with(whole.rows, drawing, drawn, is_last: true)
   fewest.one_more_row(drawing, rows, drawn, printed)
   fewest.an_opening_per_piece_is_fewest(whole.rows, rows + [printed], drawn.width())
 }

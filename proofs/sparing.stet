@@ -126,6 +126,7 @@ proof fn no_rival_spares_more(
     a_rival_opens_favorites(rival.rows, above, drawn, spared, is_last)
   }
 
+  // The mender opened no more favorites than the row gained gaps, which is one for each region.
   fewest.favorites_are_what_is_left(drawn.sides, done.row.sides)
   fewest.favorites_are_what_is_left(drawn.floors, done.row.floors)
   fewest.each_opening_adds_a_gap(just_favorites(drawn.sides), spared.row.sides, done.row.sides)
