@@ -85,7 +85,7 @@ export fn Mender.push(edit self, sides: [Wall], floors: [Wall]) -> MendedRow fai
   claim if succeeds { result.number == (old @printed).size }
   claim if succeeds { only_opens_or_closes(sides, floors, result.walls) }
   claim if succeeds {
-    spares_favorites(old @printed, sides, floors, false, result.walls)
+    spares_favorites(old @printed, sides, floors, is_last: false, printed: result.walls)
   }
 
   claim if succeeds { lists_changes(result.changes, sides, floors, result.walls) }
@@ -111,7 +111,7 @@ export fn Mender.finish(edit self, sides: [Wall], floors: [Wall]) -> MendedRow f
   claim if succeeds { result.number == (old @printed).size }
   claim if succeeds { only_opens_or_closes(sides, floors, result.walls) }
   claim if succeeds {
-    spares_favorites(old @printed, sides, floors, true, result.walls)
+    spares_favorites(old @printed, sides, floors, is_last: true, printed: result.walls)
   }
 
   claim if succeeds { lists_changes(result.changes, sides, floors, result.walls) }

@@ -2,9 +2,9 @@
 part proofs/mending, proofs/sparing
 
 import random
-import ./fewest { favorites_opened, just_favorites, opened, opened_in_row, openings, passages_of }
+import ./fewest { favorites_opened, just_favorites, opened_in_row, openings, passages_of }
+import ./maze { Drawing, across, down, has_gap, is_perfect, is_rectangle, is_side_gap }
 import ./pieces { ends_in_row, ends_piece }
-import ./maze { Drawing, across, down, has_gap, has_passage, is_perfect, is_rectangle, is_side_gap }
 import ./regions { Regions, later_cells_are_alone }
 import ./routes { Cell, Passage, connects }
 import ./walls { Row, Spot, Wall, fits, lists_every_spot, only_opens_or_closes }
@@ -27,6 +27,7 @@ pub fn mend(edit regions: Regions, drawn: Row, seed: Int, is_last: Bool) -> Row 
     if is_next_in_maze(drawing.rows, old regions, drawn, is_last) { result == drawn }
   }
 
+  // No maze that could follow the rows above opens fewer of this row's favorites.
   claim every rival: Drawing {
     if can_follow(rival.rows, old regions, is_last) {
       favorites_opened(drawn.sides, drawn.floors, result)

@@ -1,6 +1,6 @@
 // Draws rows in plain ASCII, which any receipt printer has. A maze that's n cells wide takes
 // 3n + 1 characters.
-import ./reading { shows_floor, shows_floors, shows_row, shows_side, shows_sides }
+import ./reading { shows_floors, shows_row, shows_sides }
 import ./walls { Row, Wall, only_opens_or_closes, only_opens_or_closes_sides, only_opens_walls }
 
 // An opened wall leaves a crumb and a closed passage gets bricks. The crumb is a single dot, since

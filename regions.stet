@@ -114,11 +114,8 @@ pub fn Regions.join(edit self, column: Size) -> Bool {
   @ways_down[@columns.find(column)] = @ways_down[left] or @ways_down[right]
   @passages = proof_only(@passages + [across(@row, column)])
   proof one_more_passage(before.passages, across(@row, column), @row, @ways_down.size)
-  proof one_root_changes(
-    before,
-    self,
-    if before.goes_down(max(left, right)) { min(left, right) } else { max(left, right) },
-  )
+  spec (kept, absorbed) = (min(left, right), max(left, right))
+  proof one_root_changes(before, self, if before.goes_down(absorbed) { kept } else { absorbed })
   true
 }
 
