@@ -97,23 +97,43 @@ time. dist/c/mender.h has the rest.
 
 ## What's proved
 
-These hold of the `walls` and `changes` that come back, for every drawing of any size. maze.stet
-says what a route is, and the claims are in proved.stet and mender.stet.
+These hold of the `walls`, `changes` and `text` that come back, for every drawing of any size. The
+claims are in mender.stet and proved.stet. maze.stet says what a route is, fewest.stet what
+"fewest" means, and reading.stet how the paper is read.
 
 - The finished maze has exactly one route between any two cells. That's said of the rows just as
   they were returned, so none ever has to be taken back.
 - A drawing that's already such a maze comes through untouched, if its last row goes to `finish`.
-- Every altered wall is listed, with what was drawn and what was printed, and no other wall is.
-- The bottom edge is left as drawn.
+- The mender alters the fewest walls that could make the drawing such a maze, as few as someone who
+  saw all of it first.
+- Each row opens the fewest of its favorites that any such maze could, given the rows that have
+  printed. That's not the fewest for the whole drawing. A row that has printed can't help, so a cup
+  of favorites under a printed lid loses one.
+- A wall is only ever opened, or a side closed with a plain wall. A favorite that's left standing
+  is still a favorite.
+- Every altered wall is listed once, with what was drawn and what was printed, and no other wall is.
+  The sides come first and then the floors, each from left to right.
+- The text shows just the mended walls, each in its place, with a mark at every altered wall and
+  nowhere else. The claims fix each of its characters.
+- The top and bottom edges are left as drawn, and rows are numbered in order from 0.
 - Every row that fits is accepted until the maze is finished, and a refused call changes nothing.
 - No index is ever out of range.
 
+The proofs stop where C begins, so they don't cover the generated binding or the example caller.
+They're about calls that return, and a call that runs out of memory doesn't. They take as given the
+claims of Stet's own libraries, which are proved separately.
+
+## What's checked at run time
+
+- That each byte from C is one of the three walls.
+- That the count of rows doesn't overflow, which would take 2^56 of them.
+
 ## What's only tested
 
-- The mender alters the fewest walls that could make the drawing a maze, as few as someone who saw
-  all of it first.
-- No other way of mending a row would open fewer of its favorites. A row that has printed can't
-  help, so a cup of favorites under a printed lid loses one.
-- The text and its marks, the rows' numbers, and the order of the changes.
-- The C interface and the example caller, including that nothing leaks. The tests mend a maze that's
-  a million rows long and one that's a million cells wide. A row of 16 cells takes about 3 µs.
+- That of the passages in a loop, the one furthest right is closed.
+- That the same drawing is always mended the same way.
+- Which `Problem` a refused call gives.
+- The example caller. It's tried with each character of a drawing spoiled in turn, and has to read
+  that as a wall or stop.
+- The C interface, including that nothing leaks. The tests mend a maze that's a million rows long
+  and one that's a million cells wide. A row of 16 cells took about 3 µs when it was timed by hand.
