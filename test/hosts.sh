@@ -18,3 +18,5 @@ dist/readme > dist/readme.txt
 python3 -B -c '
 shown = "```\n```\n" + open("dist/readme.txt").read() + "```"
 assert shown in open("README.md").read()'
+
+python3 -B test/full_disk_test.py dist/receipt

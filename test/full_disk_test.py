@@ -1,0 +1,37 @@
+"""Runs the example caller on a disk that fills up. hosts.sh builds it, and passes its path."""
+import pathlib
+import resource
+import subprocess
+import sys
+import tempfile
+import unittest
+
+RECEIPT = sys.argv.pop(1)
+HEART = pathlib.Path("examples/heart.txt").read_bytes()
+
+
+def run_with_room(program, stream, room):
+    """Sends "stdout" or "stderr" to a file that only has room for so many bytes."""
+    with tempfile.TemporaryFile() as file:
+        streams = {"stdout": subprocess.PIPE, "stderr": subprocess.PIPE, stream: file}
+
+        # Python ignores SIGXFSZ. The program does too unless it's restored, so its write just fails.
+        done = subprocess.run(
+            [program], input=HEART, timeout=60, restore_signals=False, **streams,
+            preexec_fn=lambda: resource.setrlimit(resource.RLIMIT_FSIZE, (room, room)))
+        file.seek(0)
+        setattr(done, stream, file.read())
+    return done
+
+
+def run(program):
+    return subprocess.run([program], input=HEART, capture_output=True, timeout=60, check=True)
+
+
+class FullDisk(unittest.TestCase):
+    def test_a_lost_list_of_changes_is_a_failure_but_the_maze_is_still_finished(self):
+        done = run_with_room(RECEIPT, "stderr", 0)
+        self.assertEqual((done.returncode, done.stdout), (1, run(RECEIPT).stdout))
+
+
+unittest.main()
