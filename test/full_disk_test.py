@@ -1,4 +1,5 @@
-"""Runs the example caller on a disk that fills up. hosts.sh builds it, and passes its path."""
+"""Runs the example caller and the README's program on a disk that fills up. hosts.sh builds them,
+and passes their paths."""
 import pathlib
 import resource
 import subprocess
@@ -6,7 +7,7 @@ import sys
 import tempfile
 import unittest
 
-RECEIPT = sys.argv.pop(1)
+RECEIPT, README = sys.argv.pop(1), sys.argv.pop(1)
 HEART = pathlib.Path("examples/heart.txt").read_bytes()
 
 
@@ -32,6 +33,16 @@ class FullDisk(unittest.TestCase):
     def test_a_lost_list_of_changes_is_a_failure_but_the_maze_is_still_finished(self):
         done = run_with_room(RECEIPT, "stderr", 0)
         self.assertEqual((done.returncode, done.stdout), (1, run(RECEIPT).stdout))
+
+    def test_a_caller_succeeds_just_if_all_of_its_output_was_written(self):
+        for program in RECEIPT, README:
+            whole = run(program)
+            for stream, output in ("stdout", whole.stdout), ("stderr", whole.stderr):
+                with self.subTest(program=program, stream=stream):
+                    for room in range(len(output) + 1):
+                        done = run_with_room(program, stream, room)
+                        self.assertEqual(getattr(done, stream), output[:room])
+                        self.assertEqual(done.returncode, 0 if room == len(output) else 1, room)
 
 
 unittest.main()

@@ -19,4 +19,4 @@ python3 -B -c '
 shown = "```\n```\n" + open("dist/readme.txt").read() + "```"
 assert shown in open("README.md").read()'
 
-python3 -B test/full_disk_test.py dist/receipt
+python3 -B test/full_disk_test.py dist/receipt dist/readme
