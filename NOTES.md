@@ -31,3 +31,5 @@
   marks `.` and `#` as a gap and a wall, and stops with status 1 at a line that it can't use.
   That's any line with a mark inside a cell, a corner that isn't `+`, or a floor whose two halves
   are different walls. Blank lines, and blank space around a line, are skipped.
+- The example caller stops with status 1 at a row that it can't print. If it can't write the list of
+  changes, it prints the rest of the maze, and then exits with 1.

@@ -63,6 +63,7 @@ enum { O = mender_Wall_open, W = mender_Wall_plain, F = mender_Wall_favorite };
 static void print(mender_MendedRowOrProblem row) {
   if (row.kind != mender_MendedRowOrProblem_ok) exit(1);  // row.failed says why.
   fwrite(row.ok.text.data, 1, row.ok.text.size, stdout);
+  if (fflush(stdout) != 0 || ferror(stdout)) exit(1);
   mender_drop_MendedRow(&row.ok);
 }
 
@@ -134,6 +135,6 @@ claims of Stet's own libraries, which are proved separately.
 - That the same drawing is always mended the same way.
 - Which `Problem` a refused call gives.
 - The example caller. It's tried with each character of a drawing spoiled in turn, and has to read
-  that as a wall or stop.
+  that as a wall or stop. It also has to fail if a full disk cuts any of its output short.
 - The C interface, including that nothing leaks. The tests mend a maze that's a million rows long
   and one that's a million cells wide. A row of 16 cells took about 3 µs when it was timed by hand.

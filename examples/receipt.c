@@ -144,4 +144,7 @@ int main(void) {
   free(line.text);
   free(sides.walls);
   free(floors.walls);
+
+  // Losing the list of changes is a failure too, but no reason to leave the maze half printed.
+  return ferror(stderr) ? 1 : 0;
 }
