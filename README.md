@@ -118,11 +118,11 @@ claims are in mender.stet and proved.stet. maze.stet says what a route is, fewes
   nowhere else. The claims fix each of its characters.
 - The top and bottom edges are left as drawn, and rows are numbered in order from 0.
 - Every row that fits is accepted until the maze is finished, and a refused call changes nothing.
-- No index is ever out of range.
+- No call goes on forever, and none crashes, apart from the two checks below.
 
 The proofs stop where C begins, so they don't cover the generated binding or the example caller.
-They're about calls that return, and a call that runs out of memory doesn't. They take as given the
-claims of Stet's own libraries, which are proved separately.
+Nor do they cover running out of memory, which aborts the program. They take as given the claims of
+Stet's own libraries, which are proved separately.
 
 ## What's checked at run time
 

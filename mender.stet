@@ -13,7 +13,7 @@ import ./mending
 import ./paper
 import ./pieces { ends_in_row, piece_ends }
 import ./reading { shows_mended_row }
-import ./regions { Regions, Width }
+import ./regions { Regions, Width, too_many_rows }
 import ./routes { Cell, Passage, connects }
 import ./walls { Change, Row, Wall, lists_changes, only_opens_or_closes }
 
@@ -59,6 +59,8 @@ pub type Mender {
 
 // Starts a maze with this top edge, which has a wall for each column. Leave a gap for the way in.
 export fn Mender.new(top: [Wall]) -> Mender fails Problem {
+  claim never panics
+  claim terminates
   claim succeeds == (1 <= top.size <= 1 << 32)
   claim if succeeds {
     result.top == top
@@ -74,6 +76,8 @@ export fn Mender.new(top: [Wall]) -> Mender fails Problem {
 // Mends a row that has more rows to come below it. `sides` are the walls between its cells and
 // `floors` are the walls under them, both from left to right.
 export fn Mender.push(edit self, sides: [Wall], floors: [Wall]) -> MendedRow fails Problem {
+  claim never panics except [too_many_rows]
+  claim terminates
   claim if succeeds {
     @printed == old @printed + [result.walls] and not @is_finished
   }
@@ -103,6 +107,8 @@ export fn Mender.push(edit self, sides: [Wall], floors: [Wall]) -> MendedRow fai
 // Mends the last row, so that it ties the whole maze together. Its floors are the bottom edge,
 // which is printed as drawn. Leave a gap for the way out.
 export fn Mender.finish(edit self, sides: [Wall], floors: [Wall]) -> MendedRow fails Problem {
+  claim never panics except [too_many_rows]
+  claim terminates
   claim if succeeds { @printed == old @printed + [result.walls] and @is_finished }
   claim succeeds == (old self).accepts(sides, floors)
   claim if fails { identical(self, old self) }

@@ -159,8 +159,11 @@ pub fn Regions.descend(edit self, floors: [Wall]) {
   proof floors_extend_regions(@passages, @row, floors)
   proof floors_keep_cells_reachable(@passages, @row, floors)
   @passages = proof_only(with_floors(@passages, @row, floors))
-  @row += 1
+  @row = Size.of(@row + 1) else too_many_rows()
 }
+
+// The one panic that the mender's claims allow. It takes 2^56 rows to get here.
+pub fn too_many_rows() -> never { panic("too many rows to count") }
 
 // Puts two columns in one set if their floors are both open and they had the same root.
 fn columns_below(roots: [Size], floors: [Wall]) -> graph.UnionFind {
