@@ -4,11 +4,21 @@
 - **Is the final row one of the child's, or an extra one?** An extra row would alter a drawing that
   is already a maze, so it's the child's: the caller gives its last row to `finish` and not to
   `push`. A caller whose child has just stopped gives `finish` a row whose sides are all open.
+  Then a drawing that was already a maze can have its bottom edge opened, even at a favorite.
 - **Who draws the way in and the way out?** The child does. The top and bottom edges print as
   drawn, with any number of gaps or none, and a route never goes outside the maze. The left and
-  right edges are always walls.
+  right edges are always walls. So a maze can print with no way in or out, and nothing warns of it.
+  The other choice is to open a gap in an edge that has none.
 - **How far does "where it can" go for favorite walls?** As far as the row in hand. A row prints as
   soon as it's pushed, so no wall is opened in advance for a favorite that hasn't been drawn yet.
+  So a cup of favorites with a plain lid loses a favorite, though opening the lid would have done.
+  Holding rows back before they print would save some of those.
+- **Should a byte that isn't a wall be refused, like a row of the wrong width?** It aborts the
+  program, as a mistake in the C code. To refuse it, the calls would have to take plain bytes.
+- **What should the example caller do with the row above a line that it can't use?** It pushes the
+  row as soon as anything follows it, and then stops at the bad line. So a caption or a second maze
+  under a finished one can open its bottom edge, and a typing slip leaves a maze unfinished. It
+  could ask for the line again, or finish the maze there.
 
 ## What must always hold
 1. The finished maze has exactly one route between any two cells.

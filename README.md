@@ -49,8 +49,9 @@ the line after it, and Ctrl-D makes the row that you've just drawn the last.
 
 A wall is `open`, `plain` or a `favorite`. A row that's n cells wide has n - 1 *sides* between its
 cells and n *floors* under them. Give each row to `push`, and the last one to `finish`, which ties
-the maze together. If the child just stops, give `finish` a row whose sides are all open. The top
-edge and the last row's floors print as drawn, so leave gaps there for the way in and the way out.
+the maze together. The top edge and the last row's floors print as drawn, so leave gaps there for
+the way in and the way out. If the child just stops, give `finish` an extra row whose sides are all
+open, and whose floors are walls but for the way out.
 
 ```c
 #include <stdio.h>
@@ -90,11 +91,13 @@ int main(void) {
 
 Each row comes back with its `text` (3n + 1 characters wide, so 10 cells fit a 32-column printer),
 its mended `walls` for drawing it yourself, and its `changes`, which say where each altered wall is,
-what was drawn and what was printed. The row is yours until you drop it.
+what was drawn and what was printed. The text doesn't end with a zero byte, so print it by its size.
+The row is yours until you drop it.
 
-A row of the wrong width, or one after `finish`, is refused. A byte that's none of the three walls
-aborts the program, unless the call is inside `mender_TRY`. Use each mender from one thread at a
-time. dist/c/mender.h has the rest.
+A row of the wrong width, or one after `finish`, is refused, and you can carry on. A byte that's
+none of the three walls isn't refused, but aborts the program. `mender_TRY` catches that, but don't
+count on using the mender again, and if you gave it a heap, the rows from that heap are freed too.
+Use each mender from one thread at a time. dist/c/mender.h has the rest.
 
 ## What's proved
 
@@ -131,7 +134,7 @@ Stet's own libraries, which are proved separately.
 
 ## What's only tested
 
-- That of the passages in a loop, the one furthest right is closed.
+- That a loop is closed at its rightmost passage in the row that completes it.
 - That the same drawing is always mended the same way.
 - Which `Problem` a refused call gives.
 - The example caller. It's tried with each character of a drawing spoiled in turn, and has to read

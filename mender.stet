@@ -34,6 +34,7 @@ pub data MendedRow {
   // Every wall that was altered: first the sides and then the floors, each from left to right.
   changes: List<Change>,
   // Lines of ASCII for the printer, with the changes marked. Row 0's begin with the top edge.
+  // There's no zero byte after them.
   text: Text,
 }
 
