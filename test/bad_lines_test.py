@@ -1,4 +1,6 @@
 """Gives the example caller lines that it can't use. hosts.sh builds it, and passes its path."""
+import random
+import re
 import subprocess
 import sys
 import tempfile
@@ -44,6 +46,82 @@ class Examples(unittest.TestCase):
     def test_half_a_row_is_left_out(self):
         self.assertEqual(
             from_file(SPLIT_ROW + "|     |\n"), (1, JOINED_ROW, f"{JOINING}line 5: {STOPS}\n"))
+
+
+def scribbles(count):
+    """Random drawings, which are cut off anywhere and have stray lines anywhere."""
+    dice = random.Random(1)
+
+    def cells(width):
+        return "|  " + "".join(dice.choice("  |*.#") + "  " for _ in range(width - 1)) + "|"
+
+    def floors(width):
+        marks = ["  ", "--", "**", ". ", "#-"]
+        return "+" + "".join(dice.choice(marks) + "+" for _ in range(width))
+
+    def stray(width):
+        line = dice.choice([cells, floors])(width)
+        at = dice.randrange(len(line))
+        return dice.choice([
+            "", " \t", "by Sam", line, f"  {line} ", cells(width + 1), floors(dice.randint(1, 6)),
+            line[:at] + line[at + 1:], line[:at] + dice.choice(" |-*+?\0") + line[at + 1:]])
+
+    for _ in range(count):
+        width = dice.randint(1, 5)
+        lines = [cells(width) if y % 2 else floors(width) for y in range(dice.randint(0, 11))]
+        for _ in range(dice.randint(0, 4)):
+            lines.insert(dice.randint(0, len(lines)), stray(width))
+        yield "".join(line + "\n" for line in lines)
+
+
+def sort_lines(drawing):
+    """A plain model. Returns the top edge and the whole rows, a pattern for what's reported, and
+    the status."""
+    cells, floors = r"\|(  [ .|#*-])*  \|", r"\+(([ .]{2}|[|#-]{2}|\*\*)\+)+"
+    lines, used, reports, status = drawing.splitlines(), [], "", 0
+    for number, line in enumerate(map(str.strip, lines), 1):
+        is_as_wide = not used or len(line) == len(used[0])
+        if is_as_wide and re.fullmatch(cells if len(used) % 2 else floors, line):
+            used.append(line)
+        elif line:
+            reports, status = f"line {number}: (?!{STOPS}).+\n", 1
+            break
+
+    if status == 0 and (len(used) < 3 or len(used) % 2 == 0):
+        reports, status = reports + f"line {len(lines) + 1}: {STOPS}\n", 1
+    if len(used) % 2 == 0:
+        used = used[:-1]
+    return (used if len(used) >= 3 else []), reports, status
+
+
+def has_one_route_between_any_two_cells(paper):
+    lines = paper.splitlines()
+    cells = {(x, y) for y in range(1, len(lines), 2) for x in range(1, len(lines[0]), 3)}
+    passages = [((x, y), (x + 3, y)) for x, y in cells if lines[y][x + 2] in " ."]
+    passages += [((x, y), (x, y + 2)) for x, y in cells if lines[y + 1][x] in " ."]
+    passages = [set(ends) for ends in passages if cells.issuperset(ends)]
+    reached = {(1, 1)}
+    for _ in cells:
+        reached = reached.union(*(ends for ends in passages if ends & reached))
+    return reached == cells and len(passages) == len(cells) - 1
+
+
+class AnyInput(unittest.TestCase):
+    def check(self, outcome, whole_rows, reports, status):
+        code, paper, said = outcome
+        if paper:
+            self.assertTrue(has_one_route_between_any_two_cells(paper), paper)
+            self.assertNotRegex(paper.splitlines()[-1], "[.#]", "the bottom edge was altered")
+
+        _, their_paper, their_changes = from_file("\n".join(whole_rows))
+        self.assertEqual((code, paper, paper.count("\n")), (status, their_paper, len(whole_rows)))
+        self.assertEqual(re.findall("(?m)^row .*", said), re.findall("(?m)^row .*", their_changes))
+        self.assertRegex(re.sub("(?m)^row .*\n", "", said), rf"\A{reports}\Z")
+
+    def test_a_file_gives_the_finished_maze_of_its_whole_rows(self):
+        for drawing in scribbles(1000):
+            with self.subTest(drawing=drawing):
+                self.check(from_file(drawing), *sort_lines(drawing))
 
 
 unittest.main()
