@@ -15,10 +15,6 @@
   Holding rows back before they print would save some of those.
 - **Should a byte that isn't a wall be refused, like a row of the wrong width?** It aborts the
   program, as a mistake in the C code. To refuse it, the calls would have to take plain bytes.
-- **What should the example caller do with the row above a line that it can't use?** It pushes the
-  row as soon as anything follows it, and then stops at the bad line. So a caption or a second maze
-  under a finished one can open its bottom edge, and a typing slip leaves a maze unfinished. It
-  could ask for the line again, or finish the maze there.
 
 ## What must always hold
 1. The finished maze has exactly one route between any two cells.
@@ -28,6 +24,10 @@
 5. No more walls are altered than have to be.
 6. A favorite wall is only opened if no ordinary wall in its row would do.
 7. A row that is refused does no harm: we can fix it and carry on.
+8. Whatever the input, if the example caller prints anything and its printer works, the paper ends
+   up holding a finished maze with exactly one route between any two cells.
+9. The example caller's paper and list of changes are just what the top edge and the whole rows
+   alone would give. A line that can't be used never alters a wall.
 
 ## Other rules
 - A passage that's closed becomes a plain wall. Only sides are ever closed, and of those that make a
@@ -38,8 +38,9 @@
   apart.
 - A maze is from 1 to 2^32 cells wide.
 - The example caller counts rows and cells from 1, where the library counts from 0. It reads the
-  marks `.` and `#` as a gap and a wall, and stops with status 1 at a line that it can't use.
-  That's any line with a mark inside a cell, a corner that isn't `+`, or a floor whose two halves
-  are different walls. Blank lines, and blank space around a line, are skipped.
+  marks `.` and `#` as a gap and a wall. It can't use a line with a mark inside a cell, a corner
+  that isn't `+`, or a floor whose two halves are different walls. Blank lines, and blank space
+  around a line, are skipped.
+- What cut a drawing short is reported last, after the changes to its last row.
 - The example caller stops with status 1 at a row that it can't print. If it can't write the list of
   changes, it prints the rest of the maze, and then exits with 1.

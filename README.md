@@ -42,8 +42,14 @@ row 6: opened the wall right of cell 2
 row 6: opened the wall right of cell 6
 ```
 
-You can also run `dist/receipt` and type a maze of your own. Each row prints once you've entered
-the line after it, and Ctrl-D makes the row that you've just drawn the last.
+You can also run `dist/receipt` and type a maze of your own. A *whole row* is a line of cells and the
+line of floors under it, both as wide as the top edge, and the maze is made of the whole rows alone.
+Each prints as soon as the next whole row has been read, or when the drawing ends, which makes it
+the last. Ctrl-D ends the drawing.
+
+The first line that can't be used ends the drawing too, as does input that stops in the middle of a
+row. The maze is finished with the last whole row, the line is reported, and the status is 1. If
+there's no whole row, nothing prints.
 
 ## Call it from C
 
@@ -138,6 +144,7 @@ Stet's own libraries, which are proved separately.
 - That the same drawing is always mended the same way.
 - Which `Problem` a refused call gives.
 - The example caller. It's tried with each character of a drawing spoiled in turn, and has to read
-  that as a wall or stop. It also has to fail if a full disk cuts any of its output short.
+  that as a wall or report it. Given random drawings with stray lines, it has to print the finished
+  maze of their whole rows. It also has to fail if a full disk cuts any of its output short.
 - The C interface, including that nothing leaks. The tests mend a maze that's a million rows long
   and one that's a million cells wide. A row of 16 cells took about 3 µs when it was timed by hand.

@@ -9,79 +9,28 @@
 #include "mender.h"
 
 typedef struct {
+  // The line that was read last, without the blank space around it.
   char *text;
-  size_t capacity;
+  size_t size, capacity;
   long number;
-} Line;
+  // What cut the drawing short at that line, or NULL.
+  const char *problem;
+  // How many cells wide the top edge is, or 0 until it has been read.
+  size_t width;
+} Input;
 
 typedef struct {
   mender_Wall *walls;
   size_t count;
 } Walls;
 
-static _Noreturn void give_up(const Line *line, const char *reason) {
-  fprintf(stderr, "line %ld: %s\n", line->number, reason);
-  exit(1);
-}
+typedef struct {
+  Walls sides, floors;
+} Row;
 
-// Skips blank space, and returns whether the drawing goes on.
-static bool has_more(Line *line) {
-  int next;
-  while (isspace(next = getchar())) line->number += next == '\n';
-  if (ferror(stdin)) give_up(line, "can't read the drawing");
-  return ungetc(next, stdin) != EOF;
-}
-
-// Reads a line that begins and ends with `border`, and returns how many cells wide it is.
-static size_t read_line(Line *line, char border) {
-  bool is_there = has_more(line);
-  line->number++;
-  ssize_t size = is_there ? getline(&line->text, &line->capacity, stdin) : -1;
-  if (size < 0) give_up(line, "the drawing stops before its bottom edge");
-
-  while (isspace((unsigned char)line->text[size - 1])) size--;
-  if (size < 4 || size % 3 != 1 || line->text[0] != border || line->text[size - 1] != border) {
-    give_up(line, border == '+' ? "expected floors, like +--+  +" : "expected cells, like |  |  |");
-  }
-  return (size_t)size / 3;
-}
-
-static mender_Wall parse_wall(const Line *line, char mark) {
-  switch (mark) {
-    case ' ': case '.': return mender_Wall_open;
-    case '|': case '-': case '#': return mender_Wall_plain;
-    case '*': return mender_Wall_favorite;
-    default: give_up(line, "draw walls with | and --, and favorites with * and **");
-  }
-}
-
-static void resize(const Line *line, Walls *list, size_t count) {
-  list->walls = realloc(list->walls, (count + 1) * sizeof *list->walls);
-  if (!list->walls) give_up(line, "out of memory");
-  list->count = count;
-}
-
-// These two look at every character, since one that was skipped could be a wall that's out of place.
-static void read_sides(Line *line, Walls *into) {
-  size_t width = read_line(line, '|');
-  resize(line, into, width - 1);
-  for (size_t i = 0; i < width; i++) {
-    const char *cell = line->text + 3 * i + 1;
-    if (cell[0] != ' ' || cell[1] != ' ') {
-      give_up(line, "leave each cell blank, and draw its walls under a +");
-    }
-    if (i < into->count) into->walls[i] = parse_wall(line, cell[2]);
-  }
-}
-
-static void read_floors(Line *line, Walls *into) {
-  resize(line, into, read_line(line, '+'));
-  for (size_t i = 0; i < into->count; i++) {
-    const char *floor = line->text + 3 * i + 1;
-    into->walls[i] = parse_wall(line, floor[0]);
-    if (parse_wall(line, floor[1]) != into->walls[i]) give_up(line, "draw both halves of a floor alike");
-    if (floor[2] != '+') give_up(line, "put a + at each corner, like +--+  +");
-  }
+static void free_row(Row row) {
+  free(row.sides.walls);
+  free(row.floors.walls);
 }
 
 static mender_WallSlice slice(Walls from) { return (mender_WallSlice){from.walls, from.count}; }
@@ -93,6 +42,112 @@ static const char *explain(mender_Problem problem) {
     case mender_Problem_already_finished: return "the maze is already finished";
   }
   abort();
+}
+
+static void report(const Input *input, const char *reason) {
+  fprintf(stderr, "line %ld: %s\n", input->number, reason);
+}
+
+// This is only for before the first row prints. After that, the maze has to be finished.
+static _Noreturn void give_up(const Input *input, const char *reason) {
+  report(input, reason);
+  exit(1);
+}
+
+// Reads the next line that isn't blank, and returns whether there was one. `may_end` says that the
+// end of the input is no problem here.
+static bool read_line(Input *input, bool may_end) {
+  int next;
+  while (isspace(next = getchar())) input->number += next == '\n';
+  if (ferror(stdin)) {
+    input->problem = "can't read the drawing";
+    return false;
+  }
+
+  input->number++;
+  ssize_t size = ungetc(next, stdin) == EOF ? -1 : getline(&input->text, &input->capacity, stdin);
+  if (size < 0) {
+    if (!may_end || next != EOF) input->problem = "the drawing stops before its bottom edge";
+    return false;
+  }
+
+  while (isspace((unsigned char)input->text[size - 1])) size--;
+  input->size = (size_t)size;
+  return true;
+}
+
+// How many cells wide the line is, or 0 if it isn't whole cells with `border` at each end.
+static size_t width_of(const Input *line, char border) {
+  bool has_borders = line->text[0] == border && line->text[line->size - 1] == border;
+  return has_borders && line->size % 3 == 1 ? line->size / 3 : 0;
+}
+
+static const char not_a_wall[] = "draw walls with | and --, and favorites with * and **";
+
+static bool parse_wall(char mark, mender_Wall *into) {
+  switch (mark) {
+    case ' ': case '.': *into = mender_Wall_open; return true;
+    case '|': case '-': case '#': *into = mender_Wall_plain; return true;
+    case '*': *into = mender_Wall_favorite; return true;
+    default: return false;
+  }
+}
+
+static bool resize(Walls *list, size_t count) {
+  mender_Wall *walls = realloc(list->walls, (count + 1) * sizeof *walls);
+  if (walls) *list = (Walls){walls, count};
+  return walls != NULL;
+}
+
+// Returns why the line can't be used, or NULL if it can. It looks at every character, since one
+// that was skipped could be a wall that's out of place.
+typedef const char *Parser(const Input *line, Walls *into);
+
+static const char *parse_sides(const Input *line, Walls *into) {
+  size_t width = width_of(line, '|');
+  if (width == 0) return "expected cells, like |  |  |";
+  if (!resize(into, width - 1)) return "out of memory";
+  for (size_t i = 0; i < width; i++) {
+    const char *cell = line->text + 3 * i + 1;
+    if (cell[0] != ' ' || cell[1] != ' ') {
+      return "leave each cell blank, and draw its walls under a +";
+    }
+    if (i < into->count && !parse_wall(cell[2], &into->walls[i])) return not_a_wall;
+  }
+  return NULL;
+}
+
+static const char *parse_floors(const Input *line, Walls *into) {
+  size_t width = width_of(line, '+');
+  if (width == 0) return "expected floors, like +--+  +";
+  if (!resize(into, width)) return "out of memory";
+  for (size_t i = 0; i < width; i++) {
+    const char *floor = line->text + 3 * i + 1;
+    mender_Wall left, right;
+    if (!parse_wall(floor[0], &left) || !parse_wall(floor[1], &right)) return not_a_wall;
+    if (left != right) return "draw both halves of a floor alike";
+    if (floor[2] != '+') return "put a + at each corner, like +--+  +";
+    into->walls[i] = left;
+  }
+  return NULL;
+}
+
+// Reads a usable line, or returns false if the drawing ends first.
+static bool read_walls(Input *input, Parser *parse, Walls *into, bool may_end) {
+  if (!read_line(input, may_end)) return false;
+  const char *slip = parse(input, into);
+
+  // The mender would refuse this too, but only after the row above had printed as if more followed.
+  bool fits = input->width == 0 || input->size / 3 == input->width;
+  if (!slip && !fits) slip = explain(mender_Problem_row_does_not_fit);
+  input->problem = slip;
+  return !slip;
+}
+
+// Reads a whole row, or returns false if the drawing ends first.
+static bool read_row(Input *input, Row *into, bool may_end) {
+  return read_walls(input, parse_sides, &into->sides, may_end) &&
+         read_walls(input, parse_floors, &into->floors, false);
 }
 
 static void print_row(const mender_MendedRow *row) {
@@ -113,38 +168,39 @@ static void print_row(const mender_MendedRow *row) {
 }
 
 int main(void) {
-  Line line = {0};
-  Walls sides = {0}, floors = {0};
+  Input input = {0};
+  Row held = {0}, next = {0};
 
-  read_floors(&line, &floors);
-  mender_MenderOrProblem maze = mender_Mender_new(slice(floors));
-  if (maze.kind == mender_MenderOrProblem_failed) give_up(&line, explain(maze.failed));
+  if (!read_walls(&input, parse_floors, &held.floors, false)) give_up(&input, input.problem);
+  mender_MenderOrProblem maze = mender_Mender_new(slice(held.floors));
+  if (maze.kind == mender_MenderOrProblem_failed) give_up(&input, explain(maze.failed));
+  input.width = held.floors.count;
+  if (!read_row(&input, &held, false)) give_up(&input, input.problem);
 
+  // A real screen would have a button for "this is the last row". Here each row is held back until
+  // we know whether a whole one follows it, since paper can't be taken back.
   bool is_last;
   do {
-    read_sides(&line, &sides);
-
-    // The mender would refuse this too, but only after the next line, which would get the blame.
-    if (sides.count + 1 != floors.count) give_up(&line, explain(mender_Problem_row_does_not_fit));
-    read_floors(&line, &floors);
-
-    // A real screen would have a button for "this is the last row". Here it's the end of the input.
-    Line row_end = line;
-    is_last = !has_more(&line);
+    is_last = !read_row(&input, &next, true);
     mender_MendedRowOrProblem row = is_last
-        ? mender_Mender_finish(&maze.ok, slice(sides), slice(floors))
-        : mender_Mender_push(&maze.ok, slice(sides), slice(floors));
-    if (row.kind == mender_MendedRowOrProblem_failed) give_up(&row_end, explain(row.failed));
+        ? mender_Mender_finish(&maze.ok, slice(held.sides), slice(held.floors))
+        : mender_Mender_push(&maze.ok, slice(held.sides), slice(held.floors));
+    if (row.kind == mender_MendedRowOrProblem_failed) abort();  // Every row that fits is accepted.
 
     print_row(&row.ok);
     mender_drop_MendedRow(&row.ok);
+
+    Row spare = held;
+    held = next;
+    next = spare;
   } while (!is_last);
 
+  if (input.problem) report(&input, input.problem);
   mender_drop_Mender(&maze.ok);
-  free(line.text);
-  free(sides.walls);
-  free(floors.walls);
+  free(input.text);
+  free_row(held);
+  free_row(next);
 
   // Losing the list of changes is a failure too, but no reason to leave the maze half printed.
-  return ferror(stderr) ? 1 : 0;
+  return input.problem || ferror(stderr) ? 1 : 0;
 }

@@ -1,4 +1,5 @@
 """Gives the example caller lines that it can't use. hosts.sh builds it, and passes its path."""
+import os
 import random
 import re
 import subprocess
@@ -42,6 +43,12 @@ class Examples(unittest.TestCase):
 
     def test_the_first_bad_line_of_a_file_ends_the_drawing(self):
         self.assertEqual(from_file(TWO_SLIPS), (1, JOINED_ROW, f"{JOINING}line 4: {NOT_CELLS}\n"))
+
+    def test_a_bad_line_finishes_the_maze_though_the_pipe_stays_open(self):
+        reader, writer = os.pipe()
+        with open(reader) as pipe, open(writer, "w") as drawer:
+            print(MAZE + "by Sam", file=drawer, flush=True)
+            self.assertEqual(run(pipe), (1, MAZE, f"line 6: {NOT_CELLS}\n"))
 
     def test_half_a_row_is_left_out(self):
         self.assertEqual(

@@ -29,13 +29,14 @@ class Receipt(unittest.TestCase):
         self.assertEqual(run(maze.replace("\n", "\r\n") + "\n\n"), (0, maze, ""))
 
     def test_a_row_prints_while_the_drawing_goes_on(self):
+        first, last = b"+  +--+\n|     |\n+--+  +\n", b"|     |\n+**+**+\n"
         pipe = subprocess.PIPE
         with subprocess.Popen([RECEIPT], stdin=pipe, stdout=pipe, bufsize=0) as receipt:
-            receipt.stdin.write(b"+  +\n|  |\n+  +\n|  |\n")
+            receipt.stdin.write(first + last)
             self.assertTrue(select.select([receipt.stdout], [], [], 60)[0])
-            self.assertEqual(receipt.stdout.read(100), b"+  +\n|  |\n+  +\n")
-            rest, _ = receipt.communicate(b"+--+\n", timeout=60)
-        self.assertEqual((receipt.returncode, rest), (0, b"|  |\n+--+\n"))
+            self.assertEqual(receipt.stdout.read(100), first)
+            rest, _ = receipt.communicate(timeout=60)
+        self.assertEqual((receipt.returncode, rest), (0, last))
 
     def test_a_bad_drawing_is_explained(self):
         for drawing, message in [
@@ -52,7 +53,8 @@ class Receipt(unittest.TestCase):
     def test_a_wall_that_is_out_of_place_is_not_dropped(self):
         self.assertEqual(
             run("+--+--+\n|  |  |\n+  +  +\n|   | |\n+--+--+\n"),
-            (1, "+--+--+\n|  |  |\n+  +  +\n",
+            (1, "+--+--+\n|  .  |\n+  +  +\n",
+             "row 1: opened the wall right of cell 1\n"
              "line 4: leave each cell blank, and draw its walls under a +\n"))
         for top, message in [
             ("+-?X--+", "draw walls with | and --, and favorites with * and **"),
@@ -88,8 +90,10 @@ class Receipt(unittest.TestCase):
                             self.assertEqual(
                                 outcome, (1, "", "line 2: this row isn't as wide as the top edge\n"))
                         else:
-                            self.assertEqual(outcome[0], 1)
-                            self.assertRegex(outcome[2], f"^line {y + 1}: ")
+                            # The drawing ends there, with the whole rows above it.
+                            _, paper, changes = run("\n".join(lines[:3])) if y >= 3 else (1, "", "")
+                            self.assertEqual(outcome[:2], (1, paper))
+                            self.assertRegex(outcome[2], f"^{changes}line {y + 1}: ")
 
 
 unittest.main()
