@@ -1,18 +1,23 @@
 """Gives the example caller lines that it can't use. hosts.sh builds it, and passes its path."""
+import contextlib
 import os
 import random
 import re
+import select
 import subprocess
 import sys
 import tempfile
+import termios
 import unittest
 
 RECEIPT = sys.argv.pop(1)
 
 MAZE = "+  +--+\n|     |\n+--+  +\n|     |\n+**+**+\n"
 NOT_CELLS = "expected cells, like |  |  |"
+NOT_FLOORS = "expected floors, like +--+  +"
 WRONG_WIDTH = "this row isn't as wide as the top edge"
 STOPS = "the drawing stops before its bottom edge"
+CTRL_D = "\x04"
 
 # This row needs mending if it's the last, and not otherwise.
 SPLIT_ROW = "+  +--+\n|  |  |\n+  +  +\n"
@@ -30,6 +35,23 @@ def from_file(drawing):
         file.write(drawing)
         file.seek(0)
         return run(file)
+
+
+@contextlib.contextmanager
+def open_terminal():
+    """Gives a keyboard, and the terminal that it types at."""
+    outside, inside = os.openpty()
+    with open(outside, "wb", buffering=0) as keyboard, open(inside) as terminal:
+        settings = termios.tcgetattr(terminal)
+        settings[3] &= ~termios.ECHO
+        termios.tcsetattr(terminal, termios.TCSANOW, settings)
+        yield keyboard, terminal
+
+
+def typed(drawing):
+    with open_terminal() as (keyboard, terminal):
+        keyboard.write((drawing + CTRL_D).encode())
+        return run(terminal)
 
 
 class Examples(unittest.TestCase):
@@ -51,8 +73,30 @@ class Examples(unittest.TestCase):
             self.assertEqual(run(pipe), (1, MAZE, f"line 6: {NOT_CELLS}\n"))
 
     def test_half_a_row_is_left_out(self):
+        for give in from_file, typed:
+            self.assertEqual(
+                give(SPLIT_ROW + "|     |\n"), (1, JOINED_ROW, f"{JOINING}line 5: {STOPS}\n"))
+
+    def test_a_typing_slip_is_reported_and_ignored(self):
         self.assertEqual(
-            from_file(SPLIT_ROW + "|     |\n"), (1, JOINED_ROW, f"{JOINING}line 5: {STOPS}\n"))
+            typed(TWO_SLIPS),
+            (0, SPLIT_ROW + "|     |\n+--+  +\n", f"line 4: {NOT_CELLS}\nline 6: {NOT_FLOORS}\n"))
+        self.assertEqual(
+            typed(f"hello\n{MAZE}by Sam\n"),
+            (0, MAZE, f"line 1: {NOT_FLOORS}\nline 7: {NOT_CELLS}\n"))
+
+    def test_a_typing_slip_is_reported_at_once_and_prints_nothing(self):
+        pipe = subprocess.PIPE
+        with open_terminal() as (keyboard, terminal):
+            receipt = subprocess.Popen([RECEIPT], stdin=terminal, stdout=pipe, stderr=pipe, bufsize=0)
+            keyboard.write(f"{SPLIT_ROW}|     |\n+--+\n".encode())
+            self.assertEqual(
+                select.select([receipt.stdout, receipt.stderr], [], [], 60)[0], [receipt.stderr])
+            self.assertEqual(receipt.stderr.readline().decode(), f"line 5: {WRONG_WIDTH}\n")
+            keyboard.write(f"+--+  +\n{CTRL_D}".encode())
+            paper, said = receipt.communicate(timeout=60)
+        self.assertEqual(
+            (receipt.returncode, paper.decode(), said), (0, SPLIT_ROW + "|     |\n+--+  +\n", b""))
 
 
 def scribbles(count):
