@@ -125,7 +125,7 @@ def scribbles(count):
         yield "".join(line + "\n" for line in lines)
 
 
-def sort_lines(drawing):
+def sort_lines(drawing, is_typed):
     """A plain model. Returns the top edge and the whole rows, a pattern for what's reported, and
     the status."""
     cells, floors = r"\|(  [ .|#*-])*  \|", r"\+(([ .]{2}|[|#-]{2}|\*\*)\+)+"
@@ -134,6 +134,8 @@ def sort_lines(drawing):
         is_as_wide = not used or len(line) == len(used[0])
         if is_as_wide and re.fullmatch(cells if len(used) % 2 else floors, line):
             used.append(line)
+        elif line and is_typed:
+            reports += f"line {number}: (?!{STOPS}).+\n"
         elif line:
             reports, status = f"line {number}: (?!{STOPS}).+\n", 1
             break
@@ -172,7 +174,12 @@ class AnyInput(unittest.TestCase):
     def test_a_file_gives_the_finished_maze_of_its_whole_rows(self):
         for drawing in scribbles(1000):
             with self.subTest(drawing=drawing):
-                self.check(from_file(drawing), *sort_lines(drawing))
+                self.check(from_file(drawing), *sort_lines(drawing, is_typed=False))
+
+    def test_typing_gives_the_finished_maze_of_its_whole_rows(self):
+        for drawing in scribbles(1000):
+            with self.subTest(drawing=drawing):
+                self.check(typed(drawing), *sort_lines(drawing, is_typed=True))
 
 
 unittest.main()
