@@ -42,5 +42,7 @@
   that isn't `+`, or a floor whose two halves are different walls. Blank lines, and blank space
   around a line, are skipped.
 - What cut a drawing short is reported last, after the changes to its last row.
+- Input that ends before its first whole row is reported as stopping before its bottom edge, with
+  status 1, even at a terminal.
 - The example caller stops with status 1 at a row that it can't print. If it can't write the list of
   changes, it prints the rest of the maze, and then exits with 1.

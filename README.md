@@ -47,9 +47,14 @@ line of floors under it, both as wide as the top edge, and the maze is made of t
 Each prints as soon as the next whole row has been read, or when the drawing ends, which makes it
 the last. Ctrl-D ends the drawing.
 
-The first line that can't be used ends the drawing too, as does input that stops in the middle of a
-row. The maze is finished with the last whole row, the line is reported, and the status is 1. If
-there's no whole row, nothing prints.
+A line that can't be used is reported by its number, and never alters a wall.
+
+- At a terminal, it's reported at once and ignored, so just type it again. Slips alone don't make
+  the status 1.
+- From a file or a pipe, it ends the drawing, and nothing after it is used. The maze is finished
+  with the last whole row, and the status is 1.
+- Either way, input that stops in the middle of a row ends the drawing like that too. If there's no
+  whole row, nothing prints.
 
 ## Call it from C
 
@@ -144,7 +149,8 @@ Stet's own libraries, which are proved separately.
 - That the same drawing is always mended the same way.
 - Which `Problem` a refused call gives.
 - The example caller. It's tried with each character of a drawing spoiled in turn, and has to read
-  that as a wall or report it. Given random drawings with stray lines, it has to print the finished
-  maze of their whole rows. It also has to fail if a full disk cuts any of its output short.
+  that as a wall or report it. Given random drawings with stray lines, from a file and at a
+  terminal, it has to print the finished maze of their whole rows. It also has to fail if a full
+  disk cuts any of its output short.
 - The C interface, including that nothing leaks. The tests mend a maze that's a million rows long
   and one that's a million cells wide. A row of 16 cells took about 3 µs when it was timed by hand.

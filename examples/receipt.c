@@ -5,10 +5,12 @@
 #include <inttypes.h>
 #include <stdio.h>
 #include <stdlib.h>
+#include <unistd.h>
 
 #include "mender.h"
 
 typedef struct {
+  bool is_terminal;
   // The line that was read last, without the blank space around it.
   char *text;
   size_t size, capacity;
@@ -132,16 +134,23 @@ static const char *parse_floors(const Input *line, Walls *into) {
   return NULL;
 }
 
-// Reads a usable line, or returns false if the drawing ends first.
+// Reads a usable line, or returns false if the drawing ends first. Someone at a terminal can type a
+// line again, so a slip only ends the drawing if it's from a file or a pipe.
 static bool read_walls(Input *input, Parser *parse, Walls *into, bool may_end) {
-  if (!read_line(input, may_end)) return false;
-  const char *slip = parse(input, into);
+  while (read_line(input, may_end)) {
+    const char *slip = parse(input, into);
 
-  // The mender would refuse this too, but only after the row above had printed as if more followed.
-  bool fits = input->width == 0 || input->size / 3 == input->width;
-  if (!slip && !fits) slip = explain(mender_Problem_row_does_not_fit);
-  input->problem = slip;
-  return !slip;
+    // The mender would refuse this too, but by then the row above would have been pushed.
+    bool fits = input->width == 0 || input->size / 3 == input->width;
+    if (!slip && !fits) slip = explain(mender_Problem_row_does_not_fit);
+    if (!slip) return true;
+    if (!input->is_terminal) {
+      input->problem = slip;
+      return false;
+    }
+    report(input, slip);
+  }
+  return false;
 }
 
 // Reads a whole row, or returns false if the drawing ends first.
@@ -168,7 +177,7 @@ static void print_row(const mender_MendedRow *row) {
 }
 
 int main(void) {
-  Input input = {0};
+  Input input = {.is_terminal = isatty(STDIN_FILENO)};
   Row held = {0}, next = {0};
 
   if (!read_walls(&input, parse_floors, &held.floors, false)) give_up(&input, input.problem);
