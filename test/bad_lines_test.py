@@ -17,6 +17,7 @@ NOT_CELLS = "expected cells, like |  |  |"
 NOT_FLOORS = "expected floors, like +--+  +"
 WRONG_WIDTH = "this row isn't as wide as the top edge"
 STOPS = "the drawing stops before its bottom edge"
+UNREADABLE = "can't read the drawing"
 CTRL_D = "\x04"
 
 # This row needs mending if it's the last, and not otherwise.
@@ -76,6 +77,11 @@ class Examples(unittest.TestCase):
         for give in from_file, typed:
             self.assertEqual(
                 give(SPLIT_ROW + "|     |\n"), (1, JOINED_ROW, f"{JOINING}line 5: {STOPS}\n"))
+
+    def test_a_folder_cannot_be_read_from_line_1(self):
+        folder = os.open(".", os.O_RDONLY)
+        self.addCleanup(os.close, folder)
+        self.assertEqual(run(folder), (1, "", f"line 1: {UNREADABLE}\n"))
 
     def test_a_typing_slip_is_reported_and_ignored(self):
         self.assertEqual(
