@@ -39,6 +39,13 @@ def from_file(drawing):
 
 
 @contextlib.contextmanager
+def open_pipe():
+    reader, writer = os.pipe()
+    with open(writer, "wb", buffering=0) as drawer, open(reader) as pipe:
+        yield drawer, pipe
+
+
+@contextlib.contextmanager
 def open_terminal():
     """Gives a keyboard, and the terminal that it types at."""
     outside, inside = os.openpty()
@@ -68,9 +75,8 @@ class Examples(unittest.TestCase):
         self.assertEqual(from_file(TWO_SLIPS), (1, JOINED_ROW, f"{JOINING}line 4: {NOT_CELLS}\n"))
 
     def test_a_bad_line_finishes_the_maze_though_the_pipe_stays_open(self):
-        reader, writer = os.pipe()
-        with open(reader) as pipe, open(writer, "w") as drawer:
-            print(MAZE + "by Sam", file=drawer, flush=True)
+        with open_pipe() as (drawer, pipe):
+            drawer.write(f"{MAZE}by Sam\n".encode())
             self.assertEqual(run(pipe), (1, MAZE, f"line 6: {NOT_CELLS}\n"))
 
     def test_half_a_row_is_left_out(self):
@@ -186,6 +192,18 @@ class AnyInput(unittest.TestCase):
         for drawing in scribbles(1000):
             with self.subTest(drawing=drawing):
                 self.check(typed(drawing), *sort_lines(drawing, is_typed=True))
+
+    def test_a_read_error_anywhere_names_its_line_and_ends_the_drawing_above_it(self):
+        drawing = f"\n{SPLIT_ROW} \n |     |\n+--+  +\n|  *  |\n+  +**+ \n"
+        for size in range(len(drawing) + 1):
+            lines = drawing[:size].split("\n")
+            whole_rows, _, _ = sort_lines("\n".join(lines[:-1]), is_typed=False)
+            for open_input in open_pipe, open_terminal:
+                with self.subTest(size=size, input=open_input), open_input() as (drawer, source):
+                    # Once what's there has been read, the next read fails instead of waiting.
+                    os.set_blocking(source.fileno(), False)
+                    drawer.write(drawing[:size].encode())
+                    self.check(run(source), whole_rows, f"line {len(lines)}: {UNREADABLE}\n", 1)
 
 
 unittest.main()
