@@ -44,5 +44,7 @@
 - What cut a drawing short is reported last, after the changes to its last row.
 - Input that ends before its first whole row is reported as stopping before its bottom edge, with
   status 1, even at a terminal.
+- A read error names the line that was to be read, and no part of that line is used. A line that's
+  too long to read into memory counts as a read error.
 - The example caller stops with status 1 at a row that it can't print. If it can't write the list of
   changes, it prints the rest of the maze, and then exits with 1.

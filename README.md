@@ -53,8 +53,8 @@ A line that can't be used is reported by its number, and never alters a wall.
   the status 1.
 - From a file or a pipe, it ends the drawing, and nothing after it is used. The maze is finished
   with the last whole row, and the status is 1.
-- Either way, input that stops in the middle of a row ends the drawing like that too. If there's no
-  whole row, nothing prints.
+- Either way, input that stops in the middle of a row, or can't be read, ends the drawing like that
+  too. If there's no whole row, nothing prints.
 
 ## Call it from C
 
@@ -150,7 +150,7 @@ Stet's own libraries, which are proved separately.
 - Which `Problem` a refused call gives.
 - The example caller. It's tried with each character of a drawing spoiled in turn, and has to read
   that as a wall or report it. Given random drawings with stray lines, from a file and at a
-  terminal, it has to print the finished maze of their whole rows. It also has to fail if a full
-  disk cuts any of its output short.
+  terminal, it has to print the finished maze of their whole rows, and so it has after a read error
+  at any byte. It also has to fail if a full disk cuts any of its output short.
 - The C interface, including that nothing leaks. The tests mend a maze that's a million rows long
   and one that's a million cells wide. A row of 16 cells took about 3 µs when it was timed by hand.

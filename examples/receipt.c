@@ -61,15 +61,16 @@ static _Noreturn void give_up(const Input *input, const char *reason) {
 static bool read_line(Input *input, bool may_end) {
   int next;
   while (isspace(next = getchar())) input->number += next == '\n';
-  if (ferror(stdin)) {
+  input->number++;
+  ssize_t size = ungetc(next, stdin) == EOF ? -1 : getline(&input->text, &input->capacity, stdin);
+
+  // getline returns the part of a line before an error, and may set no flag if it's out of memory.
+  if (ferror(stdin) || (size < 0 && !feof(stdin))) {
     input->problem = "can't read the drawing";
     return false;
   }
-
-  input->number++;
-  ssize_t size = ungetc(next, stdin) == EOF ? -1 : getline(&input->text, &input->capacity, stdin);
   if (size < 0) {
-    if (!may_end || next != EOF) input->problem = "the drawing stops before its bottom edge";
+    if (!may_end) input->problem = "the drawing stops before its bottom edge";
     return false;
   }
 
