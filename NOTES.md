@@ -1,20 +1,9 @@
 # Notes
 
 ## Open questions
-- **Is the final row one of the child's, or an extra one?** An extra row would alter a drawing that
-  is already a maze, so it's the child's: the caller gives its last row to `finish` and not to
-  `push`. A caller whose child has just stopped gives `finish` a row whose sides are all open.
-  Then a drawing that was already a maze can have its bottom edge opened, even at a favorite.
-- **Who draws the way in and the way out?** The child does. The top and bottom edges print as
-  drawn, with any number of gaps or none, and a route never goes outside the maze. The left and
-  right edges are always walls. So a maze can print with no way in or out, and nothing warns of it.
-  The other choice is to open a gap in an edge that has none.
-- **How far does "where it can" go for favorite walls?** As far as the row in hand. A row prints as
-  soon as it's pushed, so no wall is opened in advance for a favorite that hasn't been drawn yet.
-  So a cup of favorites with a plain lid loses a favorite, though opening the lid would have done.
-  Holding rows back before they print would save some of those.
-- **Should a byte that isn't a wall be refused, like a row of the wrong width?** It aborts the
-  program, as a mistake in the C code. To refuse it, the calls would have to take plain bytes.
+- **Should the example caller finish the maze when a signal stops it?** Rule 8 is taken to be about
+  what it reads. So Ctrl-C kills it with the maze unfinished, and so does a list of changes that
+  goes to a pipe that has closed. It could take Ctrl-C as the end of the drawing, and ignore SIGPIPE.
 
 ## What must always hold
 1. The finished maze has exactly one route between any two cells.
@@ -30,6 +19,12 @@
    alone would give. A line that can't be used never alters a wall.
 
 ## Other rules
+- The final row is the child's, and the library adds none of its own.
+- The top and bottom edges print as drawn, with any number of gaps or none, so a maze can have no
+  way in or out. The left and right edges are always walls, and a route never goes outside the maze.
+- Favorites are spared within the row in hand. No wall is opened in advance for a favorite in a
+  later row.
+- A byte that isn't a wall is a mistake in the C code, and aborts the program.
 - A passage that's closed becomes a plain wall. Only sides are ever closed, and of those that make a
   loop, it's the one furthest right.
 - Among walls that are equally good to open, the choice looks random, but the same drawing is always
@@ -47,4 +42,4 @@
 - A read error names the line that was to be read, and no part of that line is used. A line that's
   too long to read into memory counts as a read error.
 - The example caller stops with status 1 at a row that it can't print. If it can't write the list of
-  changes, it prints the rest of the maze, and then exits with 1.
+  changes, it prints the rest of the maze, and then exits with 1. A closed pipe kills it instead.
