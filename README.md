@@ -42,10 +42,10 @@ row 6: opened the wall right of cell 2
 row 6: opened the wall right of cell 6
 ```
 
-You can also run `dist/receipt` and type a maze of your own. A *whole row* is a line of cells and the
-line of floors under it, both as wide as the top edge, and the maze is made of the whole rows alone.
+You can also run `dist/receipt` and type a maze of your own. A *whole row* is a line of cells and
+the line of floors under it, both as wide as the top edge. The maze is made of the whole rows alone.
 Each prints as soon as the next whole row has been read, or when the drawing ends, which makes it
-the last. Ctrl-D ends the drawing.
+the last. End the drawing with Ctrl-D, since Ctrl-C leaves the maze unfinished.
 
 A line that can't be used is reported by its number, and never alters a wall.
 
@@ -150,7 +150,7 @@ Stet's own libraries, which are proved separately.
 - Which `Problem` a refused call gives.
 - The example caller. It's tried with each character of a drawing spoiled in turn, and has to read
   that as a wall or report it. Given random drawings with stray lines, from a file and at a
-  terminal, it has to print the finished maze of their whole rows, and so it has after a read error
-  at any byte. It also has to fail if a full disk cuts any of its output short.
+  terminal, it has to print the finished maze of their whole rows. The same goes for a read error at
+  any byte of a drawing. It also has to fail if a full disk cuts any of its output short.
 - The C interface, including that nothing leaks. The tests mend a maze that's a million rows long
   and one that's a million cells wide. A row of 16 cells took about 3 µs when it was timed by hand.

@@ -71,6 +71,14 @@ class Examples(unittest.TestCase):
         ]:
             self.assertEqual(from_file(MAZE + rest), (1, MAZE, report))
 
+    def test_a_caption_does_not_alter_a_huge_maze(self):
+        for width, height in (1_000_000, 3), (2, 1_000_000):
+            cells, edge = "|" + "   " * (width - 1) + "  |\n", "+" + "**+" * width + "\n"
+            maze = edge + (cells + "+  +" + edge[4:]) * (height - 1) + cells + edge
+            code, paper, said = from_file(maze + "by Sam\n")
+            self.assertEqual((code, said), (1, f"line {2 * height + 2}: {NOT_CELLS}\n"))
+            self.assertTrue(paper == maze)
+
     def test_the_first_bad_line_of_a_file_ends_the_drawing(self):
         self.assertEqual(from_file(TWO_SLIPS), (1, JOINED_ROW, f"{JOINING}line 4: {NOT_CELLS}\n"))
 
@@ -100,7 +108,7 @@ class Examples(unittest.TestCase):
     def test_a_typing_slip_is_reported_at_once_and_prints_nothing(self):
         pipe = subprocess.PIPE
         with open_terminal() as (keyboard, terminal):
-            receipt = subprocess.Popen([RECEIPT], stdin=terminal, stdout=pipe, stderr=pipe, bufsize=0)
+            receipt = subprocess.Popen(RECEIPT, stdin=terminal, stdout=pipe, stderr=pipe, bufsize=0)
             keyboard.write(f"{SPLIT_ROW}|     |\n+--+\n".encode())
             self.assertEqual(
                 select.select([receipt.stdout, receipt.stderr], [], [], 60)[0], [receipt.stderr])
