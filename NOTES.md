@@ -1,18 +1,20 @@
 # Notes
 
 ## Open questions
-- **Should the example caller finish the maze when a signal stops it?** Rule 8 is taken to be about
-  what it reads. So Ctrl-C kills it with the maze unfinished, and so does a list of changes that
-  goes to a pipe that has closed. It could take Ctrl-C as the end of the drawing, and ignore SIGPIPE.
+None.
 
 ## What must always hold
+These hold whatever the hold, and however the maze is ended.
+
 1. The finished maze has exactly one route between any two cells.
-2. A row that has been printed never changes.
+2. Every accepted row comes back exactly once, in order, by the time the maze is ended, and never
+   changes afterward.
 3. A drawing that is already such a maze comes through untouched.
 4. Every wall that was altered is listed and marked, and nothing else is.
 5. No more walls are altered than have to be.
-6. A favorite wall is only opened if no ordinary wall in its row would do.
-7. A row that is refused does no harm: we can fix it and carry on.
+6. Each row spares favorites as well as the rows in hand allow, which are that row and all later
+   ones given so far. If nothing prints before the maze is ended, no mending could lose fewer.
+7. A call that is refused changes nothing: we can fix it and carry on.
 8. Whatever the input, if the example caller prints anything and its printer works, the paper ends
    up holding a finished maze with exactly one route between any two cells.
 9. The example caller's paper and list of changes are just what the top edge and the whole rows
@@ -22,13 +24,18 @@
 - The final row is the child's, and the library adds none of its own.
 - The top and bottom edges print as drawn, with any number of gaps or none, so a maze can have no
   way in or out. The left and right edges are always walls, and a route never goes outside the maze.
-- Favorites are spared within the row in hand. No wall is opened in advance for a favorite in a
-  later row.
+- With a hold of N, a row comes back as soon as N more have been given, and no sooner.
+- Until the maze is ended, more rows are assumed to follow. No wall is opened for a row that hasn't
+  been given.
+- A wall is opened in the lowest row that will do. So a hold only alters a row to spare a favorite,
+  and a drawing with no favorites is mended the same way whatever the hold.
+- A maze that's ended refuses a row or a stop as already finished, whatever else is wrong with it. A
+  bad width is reported before a bad hold.
 - A byte that isn't a wall is a mistake in the C code, and aborts the program.
 - A passage that's closed becomes a plain wall. Only sides are ever closed, and of those that make a
-  loop, it's the one furthest right.
-- Among walls that are equally good to open, the choice looks random, but the same drawing is always
-  mended the same way.
+  loop, it's the one furthest right. The same passages are closed whatever the hold.
+- Among a row's walls that are equally good to open, the choice looks random, but the same calls
+  always give the same answers.
 - An opened favorite has the same mark on paper as any opened wall. The list of changes tells them
   apart.
 - A maze is from 1 to 2^32 cells wide.
@@ -36,10 +43,13 @@
   marks `.` and `#` as a gap and a wall. It can't use a line with a mark inside a cell, a corner
   that isn't `+`, or a floor whose two halves are different walls. Blank lines, and blank space
   around a line, are skipped.
+- The example caller's hold is written in digits alone, as in `--hold 5` or `--hold 05`.
 - What cut a drawing short is reported last, after the changes to its last row.
 - Input that ends before its first whole row is reported as stopping before its bottom edge, with
   status 1, even at a terminal.
 - A read error names the line that was to be read, and no part of that line is used. A line that's
   too long to read into memory counts as a read error.
 - The example caller stops with status 1 at a row that it can't print. If it can't write the list of
-  changes, it prints the rest of the maze, and then exits with 1. A closed pipe kills it instead.
+  changes, it prints the rest of the maze, and then exits with 1.
+- Ctrl-C and a closed pipe kill the example caller with the maze unfinished, in spite of rule 8,
+  since a parent must be able to stop the printer.
