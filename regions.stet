@@ -154,7 +154,7 @@ pub fn Regions.descend(edit self, floors: [Wall]) {
 
   claim @has_no_way_down()
 
-  @columns = columns_below(@columns.labels(floors.size), floors)
+  @columns = columns_through(@columns.labels(floors.size), floors)
   @ways_down = List.filled(floors.size, false)
   proof floors_extend_regions(@passages, @row, floors)
   proof floors_keep_cells_reachable(@passages, @row, floors)
@@ -166,7 +166,7 @@ pub fn Regions.descend(edit self, floors: [Wall]) {
 pub fn too_many_rows() -> never { panic("too many rows to count") }
 
 // Puts two columns in one set if their floors are both open and they had the same root.
-fn columns_below(roots: [Size], floors: [Wall]) -> graph.UnionFind {
+pub fn columns_through(roots: [Size], floors: [Wall]) -> graph.UnionFind {
   require roots.size == floors.size <= max_width
   proved require every root in roots { root < roots.size }
   claim every a in 0..floors.size {
