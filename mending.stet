@@ -111,7 +111,7 @@ fn note_ways_down(edit regions: Regions, floors: [Wall]) {
 
 // The order in which to try walls that are equally good. From left to right would carve the same
 // straight corridors in every row. The same seed always gives the same order.
-fn scattered_spots(width: Size, seed: Int) -> List<Spot> {
+pub fn scattered_spots(width: Size, seed: Int) -> List<Spot> {
   require width >= 1
   claim lists_every_spot(result, width)
 

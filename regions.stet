@@ -141,6 +141,20 @@ pub fn Regions.add_way_down(edit self, column: Size) {
   proof one_root_changes(old self, self, @root(column))
 }
 
+// For each column, one of these floors that's open and is in its region.
+pub fn Regions.exits(self, floors: [Wall]) -> List<Size> {
+  require floors.size == @width()
+  proved require every column in 0..@width() { @has_gap(floors, column) }
+
+  roots = @columns.labels(floors.size)
+  var gaps = List<Size>.filled(floors.size, 0)
+  for column, floor in floors {
+    if floor == :open { gaps[roots[column]] = column }
+  }
+
+  roots.map(root => gaps[root])
+}
+
 // Moves on to the next row, whose cells are connected only through these floors above them.
 pub fn Regions.descend(edit self, floors: [Wall]) {
   require floors.size == @width()

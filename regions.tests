@@ -38,3 +38,10 @@ test "a new row has no way down yet" {
   regions.descend(line(".#"))
   expect not regions.has_way_down(0)
 }
+
+test "each cell's exit is a gap in its own region" {
+  var regions = Regions.new(4)
+  _ = regions.join(0)
+  _ = regions.join(2)
+  expect regions.exits(line("*..#")) == [1, 1, 2, 2]
+}
