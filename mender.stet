@@ -1,10 +1,12 @@
 // Mends a maze one row at a time, so that it can be printed while it's still being drawn.
 //
-// Start with `Mender.new`, give each row to `push`, and give the last one to `finish`.
+// Start with `Mender.new`, give each row to `push`, and give the last one to `finish`. A
+// `HoldingMender` does the same, but keeps a few rows back to spare more favorites.
 must only panic explicitly
 
-part proofs/mender
+part holding, proofs/mender
 
+import ./doors
 import ./fewest {
   alters_fewest, is_mending_of, opened_in_row, passages_of, spares_favorites, walls_opened,
 }
@@ -25,6 +27,10 @@ pub type Problem =
   | row_does_not_fit
   // The last row has already been printed.
   | already_finished
+  // A hold has to be from 0 to 100 rows.
+  | bad_hold
+  // A maze can only be stopped while it holds a row that can become the last.
+  | nothing_held
 
 // A row that's ready to print. Nothing that's drawn later can change it.
 pub data MendedRow {
@@ -188,8 +194,13 @@ fn Mender.add_row(edit self, sides: [Wall], floors: [Wall], is_last: Bool) -> Me
 
   @drawn = proof_only(@drawn + [drawn])
   @printed = proof_only(@printed + [printed])
+  MendedRow.of(@top, number, drawn, printed)
+}
 
-  var text = if number == 0 { paper.edge_text(@top) } else { "" }
+fn MendedRow.of(top: [Wall], number: Size, drawn: Row, take printed: Row) -> MendedRow {
+  require drawn.width() == printed.width()
+
+  var text = if number == 0 { paper.edge_text(top) } else { "" }
   text.add(paper.row_text(drawn, printed))
   MendedRow { number, changes: walls.changes(drawn, printed), walls: printed, text }
 }
