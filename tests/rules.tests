@@ -7,7 +7,7 @@ type Small = Int where 1 <= it <= 4
 type Medium = Int where 1 <= it <= 14
 type Wide = Int where 1 <= it <= 60
 
-fn mend_all(drawing: [Row]) -> List<MendedRow> {
+pub fn mend_all(drawing: [Row]) -> List<MendedRow> {
   var mender = Mender.new(List.filled(drawing[0].floors.size, Wall.plain))
   var mended = List<MendedRow>()
   for row in drawing[..drawing.size - 1] { mended.push(mender.push(row.sides, row.floors)) }
@@ -16,8 +16,7 @@ fn mend_all(drawing: [Row]) -> List<MendedRow> {
   mended
 }
 
-fn expect_mended(drawing: [Row]) {
-  mended = mend_all(drawing)
+pub fn expect_mended(drawing: [Row], mended: [MendedRow]) {
   maze = mended.map(row => row.walls)
   after = survey(maze)
   expect after.pieces == 1 and after.loops == 0
@@ -44,7 +43,7 @@ fn expect_changes_listed(drawn: Row, mended: MendedRow) {
   expect mended.text.count("#") == mended.changes.count(change => change.drawn == :open)
 }
 
-fn favorites_opened(drawn: Row, printed: Row) -> Int {
+pub fn favorites_opened(drawn: Row, printed: Row) -> Int {
   drawn_walls = walls_of(drawn)
   var count = 0
   for at, wall in walls_of(printed) {
@@ -93,7 +92,8 @@ test "any scribble becomes a maze, by the fewest changes, and they're all listed
   height: Medium,
   seed: Int,
 ) {
-  expect_mended(scribble(width, height, seed))
+  drawing = scribble(width, height, seed)
+  expect_mended(drawing, mend_all(drawing))
 }
 
 test "no other row would have spared more favorites" (width: Small, height: Small, seed: Int) {
@@ -162,7 +162,7 @@ test "every drawing of up to six cells keeps the rules" {
     // Each digit of the code in base 3 is a wall. The bottom edge gets the leading zeros.
     drawing =
       List.filled_by(height, y => row_of(width, at => Wall.all[code / 3.pow(y * per_row + at) % 3]))
-    expect_mended(drawing)
+    expect_mended(drawing, mend_all(drawing))
     expect_only_needed_favorites_opened(drawing)
     if width <= 3 { expect_favorites_spared(drawing) }
   }
@@ -170,5 +170,6 @@ test "every drawing of up to six cells keeps the rules" {
 
 test "a page that's blank, solid or all favorites becomes a maze" {
   wall = each(Wall.all)
-  expect_mended(List.filled(40, row_of(each(1, 2, 25), _ => wall)))
+  drawing = List.filled(40, row_of(each(1, 2, 25), _ => wall))
+  expect_mended(drawing, mend_all(drawing))
 }
