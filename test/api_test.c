@@ -101,6 +101,90 @@ static void test_a_large_maze(size_t width, size_t height) {
   free(walls);
 }
 
+static mender_HoldingMender start_holding(const mender_Wall *top, size_t width, int hold) {
+  mender_HoldingMenderOrProblem maze = mender_HoldingMender_new(slice(top, width), hold);
+  assert(maze.kind == mender_HoldingMenderOrProblem_ok);
+  return maze.ok;
+}
+
+static mender_MendedRowList all_accepted(mender_MendedRowListOrProblem rows) {
+  assert(rows.kind == mender_MendedRowListOrProblem_ok);
+  return rows.ok;
+}
+
+// Programs that were written before there were holds may have stored or printed these.
+_Static_assert(mender_Problem_bad_width == 0 && mender_Problem_row_does_not_fit == 1 &&
+               mender_Problem_already_finished == 2, "a problem's number has changed");
+
+static void test_a_held_row_is_a_copy(void) {
+  mender_Wall top[] = {OPEN, PLAIN}, sides[] = {OPEN}, floors[] = {PLAIN, FAVORITE};
+  mender_HoldingMender maze = start_holding(top, 2, 1);
+  mender_MendedRowList rows =
+      all_accepted(mender_HoldingMender_push(&maze, slice(sides, 1), slice(floors, 2)));
+  assert(rows.size == 0);
+  mender_drop_MendedRowList(&rows);
+
+  top[0] = sides[0] = floors[0] = FAVORITE;
+  rows = all_accepted(mender_HoldingMender_stop(&maze));
+  mender_drop_HoldingMender(&maze);
+
+  const char *text = "+  +--+\n|     |\n+--+**+\n";
+  assert(rows.size == 1 && rows.data[0].text.size == strlen(text));
+  assert(memcmp(rows.data[0].text.data, text, strlen(text)) == 0);
+  mender_drop_MendedRowList(&rows);
+}
+
+static void test_a_bad_hold_is_refused(int64_t hold) {
+  mender_Wall top[] = {OPEN};
+  mender_HoldingMenderOrProblem maze = mender_HoldingMender_new(slice(top, 1), hold);
+  assert(maze.kind == mender_HoldingMenderOrProblem_failed);
+  assert(maze.failed == mender_Problem_bad_hold);
+}
+
+static void test_a_maze_can_be_abandoned_with_rows_held(void) {
+  mender_Wall walls[] = {PLAIN, FAVORITE, OPEN};
+  for (int height = 0; height <= 8; height++) {
+    mender_HoldingMender maze = start_holding(walls, 3, 5);
+    for (int y = 0; y < height; y++) {
+      mender_MendedRowList rows =
+          all_accepted(mender_HoldingMender_push(&maze, slice(walls, 2), slice(walls, 3)));
+      mender_drop_MendedRowList(&rows);
+    }
+    mender_drop_HoldingMender(&maze);
+    assert(live_blocks == 0);
+  }
+}
+
+// The same as test_a_large_maze, with rows held and a stop at the end.
+static void test_a_large_held_maze(size_t width, size_t height, int hold) {
+  mender_Wall *walls = calloc(2 * width, sizeof *walls);
+  assert(walls);
+  mender_HoldingMender maze = start_holding(walls, width, hold);
+  long blocks_at_start = live_blocks;
+  size_t passages = 0, printed = 0;
+  for (size_t y = 0; y <= height; y++) {
+    for (size_t i = 0; i < 2 * width; i++) walls[i] = rand() % 3;
+    mender_WallSlice sides = slice(walls, width - 1), floors = slice(walls + width, width);
+    mender_MendedRowList rows = y < height
+        ? all_accepted(mender_HoldingMender_push(&maze, sides, floors))
+        : all_accepted(mender_HoldingMender_stop(&maze));
+    for (size_t i = 0; i < rows.size; i++) {
+      mender_Row row = rows.data[i].walls;
+      assert(rows.data[i].number == (int64_t)printed++);
+      for (size_t x = 0; x < width - 1; x++) passages += row.sides.data[x] == OPEN;
+      for (size_t x = 0; x < width && printed < height; x++) passages += row.floors.data[x] == OPEN;
+    }
+    mender_drop_MendedRowList(&rows);
+
+    // Beside the table of connected columns, there's the list of held rows and two blocks for each.
+    assert(live_blocks <= blocks_at_start + 2 + 2 * hold);
+  }
+
+  assert(printed == height && passages == width * height - 1);
+  mender_drop_HoldingMender(&maze);
+  free(walls);
+}
+
 int main(void) {
   static const mender_Allocator counting = {allocate, allocate_zeros, resize, release};
   mender_use_allocator(&counting);
@@ -109,5 +193,14 @@ int main(void) {
   test_bad_calls_do_no_harm();
   test_a_large_maze(16, 1000000);
   test_a_large_maze(1000000, 4);
+
+  test_a_held_row_is_a_copy();
+  test_a_bad_hold_is_refused(-1);
+  test_a_bad_hold_is_refused(101);
+  test_a_bad_hold_is_refused((1LL << 32) + 1);
+  test_a_maze_can_be_abandoned_with_rows_held();
+  test_a_large_held_maze(16, 1000000, 2);
+  test_a_large_held_maze(16, 10000, 100);
+  test_a_large_held_maze(1000000, 4, 100);
   assert(live_blocks == 0);
 }
