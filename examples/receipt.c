@@ -1,10 +1,12 @@
 // A small caller. Standard input is the drawing screen, standard output is the printer, and the
-// altered walls are listed on standard error. examples/heart.txt shows how to draw.
+// altered walls are listed on standard error. examples/heart.txt shows how to draw. With
+// `--hold N`, each row waits for N more, which spares more favorites.
 #define _POSIX_C_SOURCE 200809L
 #include <ctype.h>
 #include <inttypes.h>
 #include <stdio.h>
 #include <stdlib.h>
+#include <string.h>
 #include <unistd.h>
 
 #include "mender.h"
@@ -42,6 +44,8 @@ static const char *explain(mender_Problem problem) {
     case mender_Problem_bad_width: return "a maze can't be that wide";
     case mender_Problem_row_does_not_fit: return "this row isn't as wide as the top edge";
     case mender_Problem_already_finished: return "the maze is already finished";
+    case mender_Problem_bad_hold: return "a maze can't hold that many rows";
+    case mender_Problem_nothing_held: return "no row is held that could be the last";
   }
   abort();
 }
@@ -177,21 +181,17 @@ static void print_row(const mender_MendedRow *row) {
   }
 }
 
-int main(void) {
-  Input input = {.is_terminal = isatty(STDIN_FILENO)};
+static void print_maze(Input *input, Walls top) {
+  mender_MenderOrProblem maze = mender_Mender_new(slice(top));
+  if (maze.kind == mender_MenderOrProblem_failed) give_up(input, explain(maze.failed));
   Row held = {0}, next = {0};
-
-  if (!read_walls(&input, parse_floors, &held.floors, false)) give_up(&input, input.problem);
-  mender_MenderOrProblem maze = mender_Mender_new(slice(held.floors));
-  if (maze.kind == mender_MenderOrProblem_failed) give_up(&input, explain(maze.failed));
-  input.width = held.floors.count;
-  if (!read_row(&input, &held, false)) give_up(&input, input.problem);
+  if (!read_row(input, &held, false)) give_up(input, input->problem);
 
   // A real screen would have a button for "this is the last row". Here each row is held back until
   // we know whether a whole one follows it, since paper can't be taken back.
   bool is_last;
   do {
-    is_last = !read_row(&input, &next, true);
+    is_last = !read_row(input, &next, true);
     mender_MendedRowOrProblem row = is_last
         ? mender_Mender_finish(&maze.ok, slice(held.sides), slice(held.floors))
         : mender_Mender_push(&maze.ok, slice(held.sides), slice(held.floors));
@@ -205,11 +205,62 @@ int main(void) {
     next = spare;
   } while (!is_last);
 
-  if (input.problem) report(&input, input.problem);
   mender_drop_Mender(&maze.ok);
-  free(input.text);
   free_row(held);
   free_row(next);
+}
+
+static void print_rows(mender_MendedRowListOrProblem rows) {
+  // Every row that fits is accepted, and then there's one to stop at.
+  if (rows.kind == mender_MendedRowListOrProblem_failed) abort();
+  for (size_t i = 0; i < rows.ok.size; i++) print_row(&rows.ok.data[i]);
+  mender_drop_MendedRowList(&rows.ok);
+}
+
+// Here the library holds the rows, so we needn't know which is the last until the drawing ends.
+static void print_held_maze(Input *input, Walls top, int hold) {
+  mender_HoldingMenderOrProblem maze = mender_HoldingMender_new(slice(top), hold);
+  if (maze.kind == mender_HoldingMenderOrProblem_failed) give_up(input, explain(maze.failed));
+  Row row = {0};
+  if (!read_row(input, &row, false)) give_up(input, input->problem);
+
+  do {
+    print_rows(mender_HoldingMender_push(&maze.ok, slice(row.sides), slice(row.floors)));
+  } while (read_row(input, &row, true));
+  print_rows(mender_HoldingMender_stop(&maze.ok));
+
+  mender_drop_HoldingMender(&maze.ok);
+  free_row(row);
+}
+
+// The hold that the arguments ask for, or 0 if there are none.
+static int parse_hold(int argc, char **argv) {
+  if (argc <= 1) return 0;
+  if (argc == 3 && strcmp(argv[1], "--hold") == 0 && isdigit((unsigned char)argv[2][0])) {
+    char *rest;
+    long hold = strtol(argv[2], &rest, 10);
+    if (*rest == '\0' && 1 <= hold && hold <= 100) return (int)hold;
+  }
+  fputs("usage: receipt [--hold N], where N is from 1 to 100\n", stderr);
+  exit(2);
+}
+
+int main(int argc, char **argv) {
+  int hold = parse_hold(argc, argv);
+  Input input = {.is_terminal = isatty(STDIN_FILENO)};
+  Walls top = {0};
+  if (!read_walls(&input, parse_floors, &top, false)) give_up(&input, input.problem);
+  input.width = top.count;
+
+  if (hold == 0) {
+    print_maze(&input, top);
+  } else {
+    print_held_maze(&input, top, hold);
+  }
+
+  if (input.problem) report(&input, input.problem);
+  free(input.text);
+  free(top.walls);
 
   // Losing the list of changes is a failure too, but no reason to leave the maze half printed.
   return input.problem || ferror(stderr) ? 1 : 0;
