@@ -1,4 +1,5 @@
-"""Gives the example caller lines that it can't use. hosts.sh builds it, and passes its path."""
+"""Gives the example caller lines that it can't use. hosts.sh builds it, and passes its path and
+any arguments. A hold makes no difference to what these tests expect."""
 import contextlib
 import os
 import random
@@ -10,7 +11,7 @@ import tempfile
 import termios
 import unittest
 
-RECEIPT = sys.argv.pop(1)
+RECEIPT = sys.argv[1:]
 
 MAZE = "+  +--+\n|     |\n+--+  +\n|     |\n+**+**+\n"
 NOT_CELLS = "expected cells, like |  |  |"
@@ -27,7 +28,7 @@ TWO_SLIPS = SPLIT_ROW + "|    |\n|     |\n+--+ +\n+--+  +\n"
 
 
 def run(source):
-    done = subprocess.run([RECEIPT], stdin=source, capture_output=True, text=True, timeout=60)
+    done = subprocess.run(RECEIPT, stdin=source, capture_output=True, text=True, timeout=60)
     return done.returncode, done.stdout, done.stderr
 
 
@@ -214,4 +215,4 @@ class AnyInput(unittest.TestCase):
                     self.check(run(source), whole_rows, f"line {len(lines)}: {UNREADABLE}\n", 1)
 
 
-unittest.main()
+unittest.main(argv=sys.argv[:1])

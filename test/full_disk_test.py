@@ -7,7 +7,8 @@ import sys
 import tempfile
 import unittest
 
-RECEIPT, README = sys.argv.pop(1), sys.argv.pop(1)
+RECEIPT, README = [sys.argv.pop(1)], [sys.argv.pop(1)]
+HOLDING = RECEIPT + ["--hold", "2"]
 HEART = pathlib.Path("examples/heart.txt").read_bytes()
 
 
@@ -18,7 +19,7 @@ def run_with_room(program, stream, room):
 
         # Python ignores SIGXFSZ. The program does too unless it's restored, so its write just fails.
         done = subprocess.run(
-            [program], input=HEART, timeout=60, restore_signals=False, **streams,
+            program, input=HEART, timeout=60, restore_signals=False, **streams,
             preexec_fn=lambda: resource.setrlimit(resource.RLIMIT_FSIZE, (room, room)))
         file.seek(0)
         setattr(done, stream, file.read())
@@ -26,16 +27,17 @@ def run_with_room(program, stream, room):
 
 
 def run(program):
-    return subprocess.run([program], input=HEART, capture_output=True, timeout=60, check=True)
+    return subprocess.run(program, input=HEART, capture_output=True, timeout=60, check=True)
 
 
 class FullDisk(unittest.TestCase):
     def test_a_lost_list_of_changes_is_a_failure_but_the_maze_is_still_finished(self):
-        done = run_with_room(RECEIPT, "stderr", 0)
-        self.assertEqual((done.returncode, done.stdout), (1, run(RECEIPT).stdout))
+        for program in RECEIPT, HOLDING:
+            done = run_with_room(program, "stderr", 0)
+            self.assertEqual((done.returncode, done.stdout), (1, run(program).stdout))
 
     def test_a_caller_succeeds_just_if_all_of_its_output_was_written(self):
-        for program in RECEIPT, README:
+        for program in RECEIPT, HOLDING, README:
             whole = run(program)
             for stream, output in ("stdout", whole.stdout), ("stderr", whole.stderr):
                 with self.subTest(program=program, stream=stream):

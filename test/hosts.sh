@@ -8,6 +8,7 @@ compile() { cc -O2 -Wall -Wextra -Werror -iquote dist/c "$1" dist/c/libmender.a 
 compile examples/receipt.c dist/receipt
 python3 -B test/receipt_test.py dist/receipt
 python3 -B test/bad_lines_test.py dist/receipt
+python3 -B test/bad_lines_test.py dist/receipt --hold 2
 python3 -B test/hold_test.py dist/receipt
 
 compile test/api_test.c dist/api_test
