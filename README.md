@@ -56,13 +56,48 @@ A line that can't be used is reported by its number, and never alters a wall.
 - Either way, input that stops in the middle of a row, or can't be read, ends the drawing like that
   too. If there's no whole row, nothing prints.
 
+## Hold rows back to save favorites
+
+A *hold* keeps the newest rows off the paper, so that each row is mended with the next few in view.
+
+    dist/receipt --hold 2 < examples/cup.txt
+
+This cup of favorites has a plain wall on top as its door. With no hold, the door has printed before
+the cup is closed, so the cup gets a hole. With a hold of 2, the door is opened instead.
+
+```
+as drawn        no hold         --hold 2
++  +--+--+      +  +--+--+      +  +--+--+
+|        |      |        |      |        |
++  +--+  +      +  +--+  +      +  +. +  +
+|  *  *  |      |  *  *  |      |  *  *  |
++  +  +  +      +  +  +  +      +  +  +  +
+|  *  *  |      |  *  *  |      |  *  *  |
++  +**+--+      +  +. +--+      +  +**+--+
+|        |      |        |      |        |
++--+--+  +      +--+--+  +      +--+--+  +
+```
+
+With `--hold N`, for N from 1 to 100, a row prints as soon as N more whole rows have been read, and
+the rest print when the drawing ends. Slips are treated as above. Any other arguments get a usage
+line and status 2.
+
+**To choose a hold,** count the rows inside your child's tallest shape, from its door down. This cup
+is two rows deep, so a hold of 2 saves it and a hold of 1 doesn't. 5 is a good start.
+
+- The price is the wait, since the paper stays that many rows behind the child.
+- If the surprise can wait until the end, use 100. A maze of up to 100 rows then loses as few
+  favorites as it possibly could.
+- No hold can save a shape with no door, such as the heart above. Leave one plain wall in it.
+- A hold never alters more walls, and never closes other passages. It only changes which are opened.
+
 ## Call it from C
 
 A wall is `open`, `plain` or a `favorite`. A row that's n cells wide has n - 1 *sides* between its
 cells and n *floors* under them. Give each row to `push`, and the last one to `finish`, which ties
 the maze together. The top edge and the last row's floors print as drawn, so leave gaps there for
 the way in and the way out. If the child just stops, give `finish` an extra row whose sides are all
-open, and whose floors are walls but for the way out.
+open, and whose floors are walls but for the way out, or use a hold, as shown further down.
 
 ```c
 #include <stdio.h>
@@ -109,6 +144,57 @@ A row of the wrong width, or one after `finish`, is refused, and you can carry o
 none of the three walls isn't refused, but aborts the program. `mender_TRY` catches that, but don't
 count on using the mender again, and if you gave it a heap, the rows from that heap are freed too.
 Use each mender from one thread at a time. dist/c/mender.h has the rest.
+
+### With a hold
+
+A `HoldingMender` takes a hold from 0 to 100, and each of its calls returns a list of rows. `push`
+returns the row that has waited long enough, if there is one, and `finish` returns all that remain.
+If the child just stops, call `stop`. That makes the newest row the last, with its floors as the
+bottom edge, and returns all that remain too.
+
+```c
+#include <stdio.h>
+#include <stdlib.h>
+#include "mender.h"
+
+enum { O = mender_Wall_open, W = mender_Wall_plain, F = mender_Wall_favorite };
+#define WALLS(array) (mender_WallSlice){array, sizeof array / sizeof *array}
+
+static void print(mender_MendedRowListOrProblem rows) {
+  if (rows.kind != mender_MendedRowListOrProblem_ok) exit(1);  // rows.failed says why.
+  for (size_t i = 0; i < rows.ok.size; i++) {
+    fwrite(rows.ok.data[i].text.data, 1, rows.ok.data[i].text.size, stdout);
+  }
+  if (fflush(stdout) != 0 || ferror(stdout)) exit(1);
+  mender_drop_MendedRowList(&rows.ok);  // This drops its rows too.
+}
+
+int main(void) {
+  mender_Wall top[] = {O, W};
+  mender_HoldingMenderOrProblem maze = mender_HoldingMender_new(WALLS(top), 5);
+  if (maze.kind != mender_HoldingMenderOrProblem_ok) return 1;
+
+  mender_Wall sides[] = {W}, floors[] = {O, O};
+  print(mender_HoldingMender_push(&maze.ok, WALLS(sides), WALLS(floors)));
+
+  mender_Wall next_sides[] = {F}, next_floors[] = {W, O};
+  print(mender_HoldingMender_push(&maze.ok, WALLS(next_sides), WALLS(next_floors)));
+
+  print(mender_HoldingMender_stop(&maze.ok));
+  mender_drop_HoldingMender(&maze.ok);
+}
+```
+```
++  +--+
+|  .  |
++  +  +
+|  *  |
++--+  +
+```
+
+Any other hold is refused as `bad_hold`, and a stop with no row held as `nothing_held`. A hold of 0
+gives a `Mender`'s answers, and so it can't be stopped. You can drop a maze with rows still held.
+Memory and the time for a row grow with the hold times the width, and not with the rows printed.
 
 ## What's proved
 

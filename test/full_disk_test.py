@@ -1,5 +1,5 @@
-"""Runs the example caller and the README's program on a disk that fills up. hosts.sh builds them,
-and passes their paths."""
+"""Runs the example caller and the README's programs on a disk that fills up. hosts.sh builds
+them, and passes their paths."""
 import pathlib
 import resource
 import subprocess
@@ -7,7 +7,7 @@ import sys
 import tempfile
 import unittest
 
-RECEIPT, README = [sys.argv.pop(1)], [sys.argv.pop(1)]
+RECEIPT, *README = [[path] for path in sys.argv[1:]]
 HOLDING = RECEIPT + ["--hold", "2"]
 HEART = pathlib.Path("examples/heart.txt").read_bytes()
 
@@ -37,7 +37,7 @@ class FullDisk(unittest.TestCase):
             self.assertEqual((done.returncode, done.stdout), (1, run(program).stdout))
 
     def test_a_caller_succeeds_just_if_all_of_its_output_was_written(self):
-        for program in RECEIPT, HOLDING, README:
+        for program in RECEIPT, HOLDING, *README:
             whole = run(program)
             for stream, output in ("stdout", whole.stdout), ("stderr", whole.stderr):
                 with self.subTest(program=program, stream=stream):
@@ -47,4 +47,4 @@ class FullDisk(unittest.TestCase):
                         self.assertEqual(done.returncode, 0 if room == len(output) else 1, room)
 
 
-unittest.main()
+unittest.main(argv=sys.argv[:1])

@@ -9,17 +9,7 @@ import unittest
 RECEIPT = sys.argv.pop(1)
 PIPE = subprocess.PIPE
 
-DEEP_CUP = """\
-+  +--+--+
-|        |
-+  +--+  +
-|  *  *  |
-+  +  +  +
-|  *  *  |
-+  +**+--+
-|        |
-+--+--+  +
-""".splitlines(keepends=True)
+DEEP_CUP = pathlib.Path("examples/cup.txt").read_text().splitlines(keepends=True)
 PAPER = DEEP_CUP[:2] + ["+  +. +  +\n"] + DEEP_CUP[3:]
 DOOR = "row 1: opened the wall below cell 2\n"
 
@@ -39,6 +29,13 @@ def joined(lines):
 
 
 class Hold(unittest.TestCase):
+    def test_the_readme_shows_what_a_hold_saves(self):
+        cup = "".join(DEEP_CUP)
+        papers = [paper.splitlines() for paper in (cup, run(cup)[1], run(cup, "--hold", "2")[1])]
+        shown = "".join((" " * 6).join(lines) + "\n" for lines in zip(*papers))
+        self.assertIn(f"--hold 2\n{shown}```", pathlib.Path("README.md").read_text())
+        self.assertIn("favorite", run(cup, "--hold", "1")[2])
+
     def test_a_caption_is_reported_after_the_held_rows(self):
         self.assertEqual(
             run("".join(DEEP_CUP) + "by Sam\n", "--hold", "2"),

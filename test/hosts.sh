@@ -14,12 +14,14 @@ python3 -B test/hold_test.py dist/receipt
 compile test/api_test.c dist/api_test
 dist/api_test
 
-# The README's program has to print what the README shows below it.
-sed -n '/^```c$/,/^```$/p' README.md | sed '1d;$d' > dist/readme.c
-compile dist/readme.c dist/readme
-dist/readme > dist/readme.txt
-python3 -B -c '
-shown = "```\n```\n" + open("dist/readme.txt").read() + "```"
+# Each of the README's programs has to print what the README shows below it.
+for n in 1 2; do
+  awk -v n=$n '/^```/ { inside = $0 == "```c" && ++seen == n; next } inside' README.md > dist/readme.c
+  compile dist/readme.c dist/readme$n
+  dist/readme$n > dist/readme.txt
+  python3 -B -c '
+shown = open("dist/readme.c").read() + "```\n```\n" + open("dist/readme.txt").read() + "```"
 assert shown in open("README.md").read()'
+done
 
-python3 -B test/full_disk_test.py dist/receipt dist/readme
+python3 -B test/full_disk_test.py dist/receipt dist/readme1 dist/readme2
