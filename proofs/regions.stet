@@ -16,7 +16,7 @@ proof fn one_more_passage(passages: [Passage], last: Passage, row: Int, width: I
   }
 }
 
-spec fn with_floors(passages: [Passage], row: Int, floors: [Wall]) -> [Passage] {
+pub spec fn with_floors(passages: [Passage], row: Int, floors: [Wall]) -> [Passage] {
   floor = floors.last() else return passages
   earlier = with_floors(passages, row, floors[..floors.size - 1])
   if floor == :open { earlier + [down(row, floors.size - 1)] } else { earlier }
