@@ -1,43 +1,113 @@
 // Mends a row with the held rows in view. A door is a plain wall that's opened before its row
 // prints, because the rows below show that a favorite would have to go otherwise.
-import ./mending
-import ./outlook { Outlook }
-import ./regions { Regions }
-import ./walls { Row }
+part proofs/doors
 
-// The same as `mending.mend`, for a row that has these rows below it.
+import ./ahead { best_case, lowered, moved, squashed, stacked }
+import ./maze { across, down, has_gap, has_passage, is_floor_gap, is_rectangle, is_side_gap }
+import ./mending { has_added_sides, remembers }
+import ./outlook { Outlook, link }
+import ./pieces
+import ./regions { Regions, later_cells_are_alone }
+import ./routes { Cell, Passage, connects, region }
+import ./walls { Row, Spot, Wall, fits, only_opens_or_closes, only_opens_walls }
+
+// Rows that only the proofs have.
+type Rows = ProofOnly<List<Row>>
+
+// The same as `mending.mend`, for a row that has others above it and below it.
 //
 // This is still Kruskal's algorithm, over all the rows in hand. Among walls of one kind the lower
 // rows' come first, so a wall is only opened here if none below would do as well.
-pub fn mend_above(edit regions: Regions, drawn: Row, below: [Row], is_ended: Bool) -> Row {
+pub fn mend_between(
+  edit regions: Regions,
+  above: Rows,
+  drawn: Row,
+  below: [Row],
+  is_ended: Bool,
+) -> Row {
+  spec width = drawn.width()
+  proved require regions.width() == width and remembers(regions, above)
+  proved require is_rectangle(above, width) and is_rectangle(below, width)
+  claim has_added_sides(regions, old regions, result)
+  claim only_opens_or_closes(drawn.sides, drawn.floors, result)
+  claim if is_ended and below.is_empty() {
+    result.floors == drawn.floors
+      and every column in 0..width { regions.root(column) == regions.root(0) }
+  } else {
+    every column in 0..width { regions.has_gap(result.floors, column) }
+  }
+
   is_last = is_ended and below.is_empty()
-  seed = regions.row
-  var row = mending.mend(edit regions, drawn, seed, is_last)
-  if not is_last { open_doors(edit regions, edit row, below, seed, is_ended) }
+  var row = mending.mend(edit regions, drawn, seed: regions.row, is_last: is_last)
+  if not is_last { open_doors(edit regions, above, edit row, below, is_ended) }
   row
 }
 
 // Opens each plain wall whose two sides can't otherwise meet without opening a favorite.
-fn open_doors(edit regions: Regions, edit row: Row, below: [Row], seed: Int, is_ended: Bool) {
+fn open_doors(edit regions: Regions, above: Rows, edit row: Row, below: [Row], is_ended: Bool) {
+  proved require knows(regions, above, row) and is_rectangle(below, row.width())
+  proved require every column in 0..row.width() { regions.has_gap(row.floors, column) }
+  proved require not (is_ended and below.is_empty())
+  claim knows(regions, above, row) and only_opens_plain_walls(old row, row)
+  claim every column in 0..row.width() { regions.has_gap(row.floors, column) }
+
   // Every region has a way down by now, so the cell under its exit can stand for it.
   exits = regions.exits(row.floors)
   var outlook = Outlook.of(below, regions.width(), is_ended)
+  spec view = best_case(below, regions.width(), is_ended)
   for column, floor in row.floors {
+    invariant outlook.width == row.width() and outlook.row == 0
+    invariant has_links(outlook.passages, view, row.floors, exits, column)
+
     if floor == :open { _ = outlook.join(exits[column], column) }
   }
 
-  for spot in mending.scattered_spots(row.width(), seed) {
-    if row.at(spot) != :plain { continue }
-    column = spot.column
-    match spot.place {
-      :side => {
-        if not outlook.join(exits[column], exits[column + 1]) { continue }
-        _ = regions.join(column)
-        row.sides[column] = :open
-      }
-      :floor => {
-        if outlook.join(exits[column], column) { row.floors[column] = :open }
-      }
+  proof links_stand_for_the_rows_above(outlook, regions, above, row, exits, view)
+  for spot in mending.scattered_spots(row.width(), regions.row) {
+    invariant is_in_step(outlook, regions, above, row, exits, view)
+    invariant only_opens_plain_walls(old row, row)
+
+    if row.at(spot) == :plain {
+      open_if_door(edit outlook, edit regions, edit row, exits, spot, above, proof_only(view))
     }
   }
+}
+
+fn open_if_door(
+  edit outlook: Outlook,
+  edit regions: Regions,
+  edit row: Row,
+  exits: [Size],
+  spot: Spot,
+  above: Rows,
+  view: Rows,
+) {
+  proved require is_in_step(outlook, regions, above, row, exits, view)
+  proved require fits(spot, row.width()) and row.at(spot) == :plain
+  claim is_in_step(outlook, regions, above, row, exits, view)
+  claim only_opens_plain_walls(old row, row)
+
+  column = spot.column
+  beyond = if spot.place == :side { exits[column + 1] } else { column }
+  proof exits_stand_for_cells(regions, above, row, exits, view)
+  if not outlook.join(exits[column], beyond) { return }
+  match spot.place {
+    :side => {
+      _ = regions.join(column)
+      row.sides[column] = :open
+    }
+    :floor => row.floors[column] = :open
+  }
+
+  spec door = passage_at(spot, above.size)
+  proof one_more_link(
+    old outlook,
+    outlook,
+    stacked(above, old row, view),
+    stacked(above, row, view),
+    door,
+    above.size + 1,
+    exits[column],
+    beyond,
+  )
 }

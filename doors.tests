@@ -4,7 +4,7 @@ import ./sketch { row }
 fn mended(rows: [Str], is_ended: Bool = false) -> Row {
   hand = rows.map(sketch => row(sketch))
   var regions = Regions.new(hand[0].width())
-  mend_above(edit regions, hand[0], hand[1..], is_ended)
+  mend_between(edit regions, proof_only([]), hand[0], hand[1..], is_ended)
 }
 
 test "a plain lid is opened over a cup of favorites" {
@@ -34,7 +34,8 @@ test "a gap in the bottom edge is no way in" {
 
 test "a passage that was closed isn't opened again as a door" {
   var regions = Regions.new(2)
-  first = mend_above(edit regions, row("./.."), [], is_ended: false)
+  first = mend_between(edit regions, proof_only([]), row("./.."), [], is_ended: false)
   regions.descend(first.floors)
-  expect mend_above(edit regions, row("./.."), [row("*/**")], is_ended: true) == row("#/..")
+  expect mend_between(edit regions, proof_only([first]), row("./.."), [row("*/**")], is_ended: true)
+    == row("#/..")
 }

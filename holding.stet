@@ -10,13 +10,34 @@ pub type HoldingMender {
   pub readonly hold: Hold,
   regions: Regions,
   // The rows that have been accepted and haven't come back yet, from the top down.
-  held: List<Row> = [],
+  pub readonly held: List<Row> = [],
   pub readonly is_finished: Bool = false,
+  // The rows that have been accepted, and those that were returned. Only the proofs have these.
+  pub readonly drawn: ProofOnly<List<Row>> = proof_only([]),
+  pub readonly printed: ProofOnly<List<Row>> = proof_only([]),
 }
+  // Every row that was accepted has either come back, mended, or is still held.
+  claim @printed.size <= @drawn.size and @held == @drawn[@printed.size..]
+  claim is_mending_of(@printed, @drawn[..@printed.size])
+  // The finished maze has exactly one route between any two cells, and its bottom edge is as drawn.
+  claim if @is_all_printed() {
+    is_perfect(@printed) and @printed.last()?.floors == @drawn.last()?.floors
+  }
+  claim @regions.width() == @top.size
+    and is_rectangle(@drawn, @top.size)
+    and is_rectangle(@printed, @top.size)
+  claim if not @is_all_printed() { remembers(@regions, @printed) }
 
 // Starts a maze with this top edge, which keeps `hold` rows back. A hold of 0 gives the same
 // answers as a `Mender`.
 export fn HoldingMender.new(top: [Wall], hold: Int) -> HoldingMender fails Problem {
+  claim never panics
+  claim terminates
+  claim succeeds == (1 <= top.size <= 1 << 32 and 0 <= hold <= 100)
+  claim if succeeds {
+    result.top == top and result.hold == hold and result.drawn.is_empty() and not result.is_finished
+  }
+
   width = Width.of(top.size) else fail :bad_width
   rows = Hold.of(hold) else fail :bad_hold
   HoldingMender { top: copy top, hold: rows, regions: Regions.new(width) }
@@ -26,13 +47,32 @@ export fn HoldingMender.new(top: [Wall], hold: Int) -> HoldingMender fails Probl
 // if there's none yet.
 export fn HoldingMender.push(edit self, sides: [Wall], floors: [Wall]) -> List<MendedRow>
     fails Problem {
+  claim never panics except [too_many_rows]
+  claim terminates
+  claim succeeds == (old self).accepts(sides, floors)
+  claim if fails { identical(self, old self) }
+  claim if succeeds {
+    @drawn == old @drawn + [Row { sides, floors }] and not @is_finished
+  }
+
+  claim if succeeds {
+    result.size == Int((old @held).size >= @hold) and @has_returned(result, old self)
+  }
+
   @accept(sides, floors)
-  if @held.size > @hold { [@release(is_ended: false)] } else { [] }
+  if @held.size > @hold { [@release()] } else { [] }
 }
 
 // Takes the last row, whose floors are the bottom edge. Returns all the rows that remain, in order.
 export fn HoldingMender.finish(edit self, sides: [Wall], floors: [Wall]) -> List<MendedRow>
     fails Problem {
+  claim never panics except [too_many_rows]
+  claim terminates
+  claim succeeds == (old self).accepts(sides, floors)
+  claim if fails { identical(self, old self) }
+  claim if succeeds { @drawn == old @drawn + [Row { sides, floors }] }
+  claim if succeeds { @is_all_printed() and @has_returned(result, old self) }
+
   @accept(sides, floors)
   @stop()
 }
@@ -40,26 +80,79 @@ export fn HoldingMender.finish(edit self, sides: [Wall], floors: [Wall]) -> List
 // Ends the maze without another row. The newest row becomes the last, so its floors are printed as
 // drawn. Returns all the rows that were held, in order.
 export fn HoldingMender.stop(edit self) -> List<MendedRow> fails Problem {
+  claim never panics except [too_many_rows]
+  claim terminates
+  claim succeeds == (not old @is_finished and not (old @held).is_empty())
+  claim if fails { identical(self, old self) }
+  claim @drawn == old @drawn
+  claim if succeeds { @is_all_printed() and @has_returned(result, old self) }
+
   if @is_finished { fail :already_finished }
   if @held.is_empty() { fail :nothing_held }
 
   @is_finished = true
   var mended = List<MendedRow>()
-  while not @held.is_empty() { mended.push(@release(is_ended: true)) }
+  while not @held.is_empty() {
+    invariant @is_finished and @drawn == old @drawn and @has_returned(mended, old self)
+    decreases @held.size
+
+    mended.push(@release())
+  }
+
   mended
 }
 
 fn HoldingMender.accept(edit self, sides: [Wall], floors: [Wall]) fails Problem {
   if @is_finished { fail :already_finished }
   if floors.size != @top.size or sides.size + 1 != floors.size { fail :row_does_not_fit }
-  @held.push(Row { sides: copy sides, floors: copy floors })
+
+  row = Row { sides: copy sides, floors: copy floors }
+  @drawn = proof_only(@drawn + [row])
+  @held.push(row)
 }
 
 // Mends the oldest row that's held.
-fn HoldingMender.release(edit self, is_ended: Bool) -> MendedRow {
+fn HoldingMender.release(edit self) -> MendedRow {
+  proved require not @held.is_empty()
+  claim @has_returned([result], old self)
+    and @drawn == old @drawn
+    and @is_finished == old @is_finished
+
   number = @regions.row
   drawn = @held.remove(0)
-  printed = doors.mend_above(edit @regions, drawn, @held, is_ended)
-  if not (is_ended and @held.is_empty()) { @regions.descend(printed.floors) }
+  printed = doors.mend_between(edit @regions, @printed, drawn, @held, @is_finished)
+  if @is_finished and @held.is_empty() {
+    proof last_row_makes_a_tree(@printed, printed, old @regions, @regions)
+  } else {
+    @regions.descend(printed.floors)
+  }
+
+  @printed = proof_only(@printed + [printed])
   MendedRow.of(@top, number, drawn, printed)
+}
+
+pub spec fn HoldingMender.accepts(self, sides: [Wall], floors: [Wall]) -> Bool {
+  not @is_finished and floors.size == @top.size and sides.size == @top.size - 1
+}
+
+pub spec fn HoldingMender.is_all_printed(self) -> Bool { @is_finished and @held.is_empty() }
+
+// Just these rows have been printed since `before`, and each says truly what was done to it.
+pub spec fn HoldingMender.has_returned(self, rows: [MendedRow], before: HoldingMender) -> Bool {
+  start = before.printed.size
+  @top == before.top
+    and @hold == before.hold
+    and before.printed.is_prefix_of(@printed)
+    and @printed.size == start + rows.size
+    and every at, row in rows {
+      row.number == start + at
+        and row.walls == @printed[start + at]
+        and row.reports(@top, @drawn[start + at])
+    }
+}
+
+// The row lists and shows just what was altered in the one that was drawn.
+pub spec fn MendedRow.reports(self, top: [Wall], drawn: Row) -> Bool {
+  lists_changes(@changes, drawn.sides, drawn.floors, @walls)
+    and shows_mended_row(@text.bytes, top, @number, drawn.sides, drawn.floors, @walls)
 }

@@ -10,8 +10,8 @@ import ./doors
 import ./fewest {
   alters_fewest, is_mending_of, opened_in_row, passages_of, spares_favorites, walls_opened,
 }
-import ./maze { Drawing, has_gap, is_perfect, is_side_gap }
-import ./mending
+import ./maze { Drawing, has_gap, is_perfect, is_rectangle, is_side_gap }
+import ./mending { remembers }
 import ./paper
 import ./pieces { ends_in_row, piece_ends }
 import ./reading { shows_mended_row }
@@ -199,6 +199,10 @@ fn Mender.add_row(edit self, sides: [Wall], floors: [Wall], is_last: Bool) -> Me
 
 fn MendedRow.of(top: [Wall], number: Size, drawn: Row, take printed: Row) -> MendedRow {
   require drawn.width() == printed.width()
+  claim result.number == number and result.walls == old printed
+  claim if only_opens_or_closes(drawn.sides, drawn.floors, result.walls) {
+    result.reports(top, drawn)
+  }
 
   var text = if number == 0 { paper.edge_text(top) } else { "" }
   text.add(paper.row_text(drawn, printed))

@@ -157,6 +157,13 @@ fn open_if_needed(edit regions: Regions, edit row: Row, spot: Spot, is_last: Boo
   }
 }
 
+// The regions are ready for the row after these, and know of just the gaps that these have.
+pub spec fn remembers(regions: Regions, rows: [Row]) -> Bool {
+  regions.row == rows.size
+    and regions.has_no_way_down()
+    and every passage: Passage { regions.passages.has(passage) == has_gap(rows, passage) }
+}
+
 // The passages of `regions` are those of `start`, and this row's open sides.
 pub spec fn has_added_sides(regions: Regions, start: Regions, row: Row) -> Bool {
   regions.row == start.row

@@ -143,3 +143,11 @@ pub proof fn more_passages_connect_more(passages: [Passage], more: [Passage]) {
     routes.linked_cells_connect(more, passage.from, passage.to)
   }
 }
+
+// If both ends of each passage have the same label, so do any two cells that they connect.
+pub proof fn labels_spread(passages: [Passage], label: fn(Cell) -> Cell) {
+  require every passage in passages { label(passage.from) == label(passage.to) }
+  claim every cell: Cell { label(region(passages, cell)) == label(cell) }
+
+  if passages.size > 0 { labels_spread(passages[..passages.size - 1], label) }
+}

@@ -67,6 +67,13 @@ pub spec fn Regions.has_gap(self, floors: [Wall], column: Int) -> Bool {
   any gap in 0..floors.size { floors[gap] == :open and @root(gap) == @root(column) }
 }
 
+// The same for every column, with `exits` saying which floor.
+pub spec fn Regions.has_exits(self, floors: [Wall], exits: [Size]) -> Bool {
+  exits.size == @width() and floors.size == @width() and every column, gap in exits {
+    gap < floors.size and floors[gap] == :open and @root(gap) == @root(column)
+  }
+}
+
 pub spec fn Regions.has_same_passages(self, other: Regions) -> Bool {
   @row == other.row
     and @width() == other.width()
@@ -145,10 +152,23 @@ pub fn Regions.add_way_down(edit self, column: Size) {
 pub fn Regions.exits(self, floors: [Wall]) -> List<Size> {
   require floors.size == @width()
   proved require every column in 0..@width() { @has_gap(floors, column) }
+  claim @has_exits(floors, result)
+  claim every a in 0..@width() {
+    every b in 0..@width() {
+      if @root(a) == @root(b) { result[a] == result[b] }
+    }
+  }
 
   roots = @columns.labels(floors.size)
   var gaps = List<Size>.filled(floors.size, 0)
   for column, floor in floors {
+    invariant gaps.size == floors.size and every done in 0..column {
+      gap = gaps[roots[done]]
+      if floors[done] == :open {
+        gap < floors.size and floors[gap] == :open and roots[gap] == roots[done]
+      }
+    }
+
     if floor == :open { gaps[roots[column]] = column }
   }
 

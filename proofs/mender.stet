@@ -1,13 +1,6 @@
 // How the rows that were printed add up to a maze.
 part of mender
 
-// The regions are ready for the row after these, and know of just the gaps that these have.
-spec fn remembers(regions: Regions, rows: [Row]) -> Bool {
-  regions.row == rows.size
-    and regions.has_no_way_down()
-    and every passage: Passage { regions.passages.has(passage) == has_gap(rows, passage) }
-}
-
 proof fn last_row_makes_a_tree(rows: [Row], last: Row, above: Regions, tied: Regions) {
   require remembers(above, rows), mending.has_added_sides(tied, above, last)
   require every row in rows { row.width() == last.width() }

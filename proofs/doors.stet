@@ -1,0 +1,260 @@
+// Why the outlook knows which walls are doors.
+part of doors
+
+spec fn passage_at(spot: Spot, row: Int) -> Passage {
+  if spot.place == :side { across(row, spot.column) } else { down(row, spot.column) }
+}
+
+// The regions know of just the gaps in the rows above, and this row's open sides.
+spec fn knows(regions: Regions, above: [Row], row: Row) -> Bool {
+  regions.row == above.size
+    and regions.width() == row.width()
+    and is_rectangle(above, row.width())
+    and every passage: Passage {
+      regions.passages.has(passage)
+        == (has_gap(above, passage) or is_side_gap(row.sides, above.size, passage))
+    }
+}
+
+spec fn only_opens_plain_walls(before: Row, after: Row) -> Bool {
+  only_opens_plain(before.sides, after.sides) and only_opens_plain(before.floors, after.floors)
+}
+
+spec fn only_opens_plain(before: [Wall], after: [Wall]) -> Bool {
+  after.size == before.size and every column, wall in after {
+    wall == before[column] or (wall == :open and before[column] == :plain)
+  }
+}
+
+// The outlook shows what's connected under this row, if the rows below are as in `view`.
+spec fn is_in_step(
+  outlook: Outlook,
+  regions: Regions,
+  above: [Row],
+  row: Row,
+  exits: [Size],
+  view: [Row],
+) -> Bool {
+  knows(regions, above, row)
+    and regions.has_exits(row.floors, exits)
+    and view.size >= 1
+    and outlook.width == row.width()
+    and outlook.shows(stacked(above, row, view), above.size + 1)
+}
+
+// The passages are the gaps in `view`, and a link to each of the first `count` floors that's open.
+spec fn has_links(
+  passages: [Passage],
+  view: [Row],
+  floors: [Wall],
+  exits: [Size],
+  count: Int,
+) -> Bool {
+  every passage: Passage {
+    column = passage.to.column
+    passages.has(passage)
+      == (has_gap(view, passage)
+        or (column < count
+          and floors.get(column) == :open
+          and exits.get(column) is some(exit)
+          and passage == link(0, exit, column)))
+  }
+}
+
+proof fn exits_stand_for_cells(
+  regions: Regions,
+  above: [Row],
+  row: Row,
+  exits: [Size],
+  view: [Row],
+) {
+  require knows(regions, above, row), regions.has_exits(row.floors, exits), view.size >= 1
+
+  spec y = above.size
+  spec all = stacked(above, row, view)
+  claim every column, exit in exits {
+    connects(all, Cell { row: y, column }, Cell { row: y + 1, column: exit })
+  } by {
+    pieces.connects_as_much(
+      regions.passages,
+      all,
+      Cell { row: y, column },
+      Cell { row: y, column: exit },
+    )
+    prove all.has(down(y, exit))
+  }
+
+  claim every column in 0..row.sides.size {
+    if regions.root(column) == regions.root(column + 1) {
+      connects(all, Cell { row: y, column }, Cell { row: y, column: column + 1 })
+    }
+  } by {
+    pieces.connects_as_much(
+      regions.passages,
+      all,
+      Cell { row: y, column },
+      Cell { row: y, column: column + 1 },
+    )
+  }
+
+  pieces.more_passages_connect_more(regions.passages, all)
+}
+
+// The exit of the region that `leader` stands for.
+spec fn exit_of(regions: Regions, exits: [Size], leader: Cell) -> Int {
+  exits.first_where(column => region(regions.passages, Cell { row: regions.row, column }) == leader)
+    else 0
+}
+
+// The cell of the outlook's rows that this cell of the whole maze is at, or leads down to.
+spec fn anchor(regions: Regions, exits: [Size], cell: Cell) -> Cell {
+  if cell.row > regions.row { return lowered(cell, -(regions.row + 1)) }
+  Cell { row: 0, column: exit_of(regions, exits, region(regions.passages, cell)) }
+}
+
+spec fn has_one_exit_each(regions: Regions, exits: [Size]) -> Bool {
+  every a in 0..exits.size {
+    every b in 0..exits.size {
+      if regions.root(a) == regions.root(b) { exits[a] == exits[b] }
+    }
+  }
+}
+
+proof fn links_stand_for_the_rows_above(
+  outlook: Outlook,
+  regions: Regions,
+  above: [Row],
+  row: Row,
+  exits: [Size],
+  view: [Row],
+) {
+  require knows(regions, above, row), regions.has_exits(row.floors, exits), view.size >= 1
+  require has_one_exit_each(regions, exits), outlook.width == row.width(), outlook.row == 0
+  require has_links(outlook.passages, view, row.floors, exits, row.width())
+  claim outlook.shows(stacked(above, row, view), above.size + 1)
+
+  y = above.size
+  all = stacked(above, row, view)
+  found = outlook.passages
+  links_are_routes(found, regions, above, row, exits, view)
+  routes_are_links(found, regions, above, row, exits, view)
+}
+
+proof fn links_are_routes(
+  found: [Passage],
+  regions: Regions,
+  above: [Row],
+  row: Row,
+  exits: [Size],
+  view: [Row],
+) {
+  require knows(regions, above, row), regions.has_exits(row.floors, exits), view.size >= 1
+  require has_links(found, view, row.floors, exits, row.width())
+
+  spec y = above.size
+  spec all = stacked(above, row, view)
+  claim every a in 0..row.width() {
+    every b in 0..row.width() {
+      if connects(found, Cell { row: 0, column: a }, Cell { row: 0, column: b }) {
+        connects(all, Cell { row: y + 1, column: a }, Cell { row: y + 1, column: b })
+      }
+    }
+  }
+
+  exits_stand_for_cells(regions, above, row, exits, view)
+  pieces.more_passages_connect_more([], all)
+  prove every passage in found {
+    connects(
+      all,
+      lowered(squashed(passage.from, view.size), y + 1),
+      lowered(squashed(passage.to, view.size), y + 1),
+    )
+  } by {
+    if has_passage(view, passage) {
+      prove all.has(moved(passage, y + 1))
+    } else if not has_gap(view, passage) {
+      prove all.has(down(y, passage.to.column))
+    }
+  }
+
+  pieces.labels_spread(found, cell => region(all, lowered(squashed(cell, view.size), y + 1)))
+}
+
+proof fn routes_are_links(
+  found: [Passage],
+  regions: Regions,
+  above: [Row],
+  row: Row,
+  exits: [Size],
+  view: [Row],
+) {
+  require knows(regions, above, row),
+    regions.has_exits(row.floors, exits),
+    has_one_exit_each(regions, exits)
+  require has_links(found, view, row.floors, exits, row.width())
+
+  spec y = above.size
+  spec all = stacked(above, row, view)
+  claim every a in 0..row.width() {
+    every b in 0..row.width() {
+      if connects(all, Cell { row: y + 1, column: a }, Cell { row: y + 1, column: b }) {
+        connects(found, Cell { row: 0, column: a }, Cell { row: 0, column: b })
+      }
+    }
+  }
+
+  pieces.more_passages_connect_more([], found)
+  pieces.more_passages_connect_more([], regions.passages)
+  prove every column, exit in exits {
+    exit_of(regions, exits, region(regions.passages, Cell { row: y, column })) == exit
+  }
+
+  prove every passage in all {
+    connects(found, anchor(regions, exits, passage.from), anchor(regions, exits, passage.to))
+  } by {
+    if is_floor_gap(row.floors, y, passage) {
+      prove found.has(link(0, exits[passage.to.column], passage.to.column))
+    } else if passage.from.row > y {
+      prove found.has(moved(passage, -(y + 1)))
+    } else {
+      prove regions.passages.has(passage)
+    }
+  }
+
+  pieces.labels_spread(all, cell => region(found, anchor(regions, exits, cell)))
+}
+
+// A passage between the regions of two columns joins just those.
+proof fn one_more_link(
+  before: Outlook,
+  after: Outlook,
+  passages: [Passage],
+  more: [Passage],
+  door: Passage,
+  row: Int,
+  a: Int,
+  b: Int,
+) {
+  require after.width == before.width and 0 <= a < before.width and 0 <= b < before.width
+  require before.shows(passages, row), after.is_joined_from(before, a, b)
+  require every passage: Passage {
+    more.has(passage) == (passages.has(passage) or passage == door)
+  }
+
+  require connects(passages, door.from, Cell { row, column: a }),
+    connects(passages, door.to, Cell { row, column: b })
+  claim after.shows(more, row)
+
+  pieces.more_passages_connect_more(passages + [door], more)
+  pieces.more_passages_connect_more(more, passages + [door])
+  prove every x in 0..after.width {
+    every y in 0..after.width {
+      (from, to) = (Cell { row, column: x }, Cell { row, column: y })
+      connects(more, from, to) == connects(passages + [door], from, to)
+    }
+  } by {
+    (from, to) = (Cell { row, column: x }, Cell { row, column: y })
+    pieces.connects_as_much(more, passages + [door], from, to)
+    pieces.connects_as_much(passages + [door], more, from, to)
+  }
+}
