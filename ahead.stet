@@ -1,9 +1,10 @@
 // What the proofs need in order to talk about rows that haven't printed yet. Nothing here is
 // compiled.
 import ./fewest { just_favorites, passages_of }
-import ./maze { has_gap, has_passage, is_floor_gap, is_side_gap }
+import ./maze { has_gap, has_passage, is_floor_gap, is_rectangle, is_side_gap }
+import ./pieces { pieces_from }
 import ./regions { Width }
-import ./routes { Cell, Passage }
+import ./routes { Cell, Passage, connects, region }
 import ./walls { Row, Wall }
 
 // The row with every ordinary wall out of the way.
@@ -50,4 +51,66 @@ pub spec fn moved(passage: Passage, rows: Int) -> Passage {
 // The cell, or the one above it in the last of this many rows.
 pub spec fn squashed(cell: Cell, height: Int) -> Cell {
   Cell { row: min(cell.row, height - 1), column: cell.column }
+}
+
+// How many pieces of the maze `above + rest` end in `rest`.
+pub spec fn pieces_in(above: [Row], rest: [Row], width: Int) -> Int {
+  pieces_from(passages_of(above + rest), width, above.size, above.size + rest.size)
+}
+
+// The same, for those that end below this row.
+pub spec fn pieces_under(above: [Row], row: Row, rest: [Row]) -> Int {
+  pieces_from(
+    stacked(above, row, rest),
+    row.floors.size,
+    above.size + 1,
+    above.size + 1 + rest.size,
+  )
+}
+
+// The drawing could end with `rest`, if these are the rows that are held below the one being
+// mended.
+pub spec fn may_follow(rest: [Row], below: [Row], width: Int, is_ended: Bool) -> Bool {
+  is_rectangle(rest, width)
+    and below.is_prefix_of(rest)
+    and if is_ended { rest.size == below.size } else { rest.size >= 1 }
+}
+
+// The rows connect nothing that `view` doesn't, whose last row stands for all that are under it.
+pub spec fn is_within(rest: [Row], view: [Row], width: Int) -> Bool {
+  rest.size >= 1 and is_rectangle(rest, width) and every passage: Passage {
+    (from, to) = (squashed(passage.from, view.size), squashed(passage.to, view.size))
+    if has_passage(rest, passage) { from == to or has_passage(view, Passage { from, to }) }
+  }
+}
+
+pub proof fn nothing_beats_the_best_case(rest: [Row], below: [Row], width: Width, is_ended: Bool) {
+  require may_follow(rest, below, width, is_ended), rest.size >= 1
+  claim is_within(rest, best_case(below, width, is_ended), width)
+}
+
+// Cells that the view leaves apart are apart in any rows that are within it.
+pub proof fn the_view_connects_as_much(
+  above: [Row],
+  row: Row,
+  rest: [Row],
+  view: [Row],
+  a: Cell,
+  b: Cell,
+) {
+  require is_within(rest, view, row.floors.size), view.size >= 1
+  require a.row <= above.size + 1, b.row <= above.size + 1
+  claim if connects(stacked(above, row, rest), a, b) { connects(stacked(above, row, view), a, b) }
+
+  all = stacked(above, row, view)
+  height = above.size + 1 + view.size
+  pieces.more_passages_connect_more([], all)
+  prove every passage in stacked(above, row, rest) {
+    connects(all, squashed(passage.from, height), squashed(passage.to, height))
+  } by {
+    (from, to) = (squashed(passage.from, height), squashed(passage.to, height))
+    prove from == to or all.has(Passage { from, to })
+  }
+
+  pieces.labels_spread(stacked(above, row, rest), cell => region(all, squashed(cell, height)))
 }

@@ -2,14 +2,19 @@
 // prints, because the rows below show that a favorite would have to go otherwise.
 part proofs/doors
 
-import ./ahead { best_case, lowered, moved, squashed, stacked }
-import ./maze { across, down, has_gap, has_passage, is_floor_gap, is_rectangle, is_side_gap }
+import ./ahead {
+  best_case, is_within, lowered, may_follow, moved, pieces_in, pieces_under, squashed, stacked,
+}
+import ./fewest { opened, opened_in_row, passages_of }
+import ./maze {
+  Drawing, across, down, has_gap, has_passage, is_floor_gap, is_rectangle, is_side_gap,
+}
 import ./mending { has_added_sides, remembers }
 import ./outlook { Outlook, link }
-import ./pieces
+import ./pieces { ends_in_row }
 import ./regions { Regions, later_cells_are_alone }
 import ./routes { Cell, Passage, connects, region }
-import ./walls { Row, Spot, Wall, fits, only_opens_or_closes, only_opens_walls }
+import ./walls { Row, Spot, Wall, fits, gaps, only_opens_or_closes, only_opens_walls }
 
 // Rows that only the proofs have.
 type Rows = ProofOnly<List<Row>>
@@ -37,9 +42,34 @@ pub fn mend_between(
     every column in 0..width { regions.has_gap(result.floors, column) }
   }
 
+  // Each wall that's opened leaves one piece fewer, however the drawing goes on.
+  claim every rest: Drawing {
+    if may_follow(rest.rows, below, width, is_ended) {
+      opened_in_row(drawn, result)
+          + Int(rest.rows.is_empty())
+          + pieces_under(above, result, rest.rows)
+        <= pieces_in(above, [drawn] + rest.rows, width)
+    }
+  }
+
   is_last = is_ended and below.is_empty()
   var row = mending.mend(edit regions, drawn, seed: regions.row, is_last: is_last)
+  spec mended = row
+  prove every rest: Drawing {
+    if may_follow(rest.rows, below, width, is_ended) {
+      opened_in_row(drawn, row) + Int(is_last) + pieces_under(above, row, rest.rows)
+        <= pieces_in(above, [drawn] + rest.rows, width)
+    }
+  } by {
+    spec whole = Drawing { rows: above + [drawn] + rest.rows }
+    the_row_is_next(old regions, above, drawn, rest.rows)
+    prove mending.is_next_in_drawing(whole.rows, old regions, drawn, is_last)
+    mending_makes_no_pieces(regions, above, drawn, row, rest.rows)
+  }
+
   if not is_last { open_doors(edit regions, above, edit row, below, is_ended) }
+  proof doors_add_up(drawn.sides, mended.sides, row.sides)
+  proof doors_add_up(drawn.floors, mended.floors, row.floors)
   row
 }
 
@@ -50,6 +80,13 @@ fn open_doors(edit regions: Regions, above: Rows, edit row: Row, below: [Row], i
   proved require not (is_ended and below.is_empty())
   claim knows(regions, above, row) and only_opens_plain_walls(old row, row)
   claim every column in 0..row.width() { regions.has_gap(row.floors, column) }
+  claim every rest: Drawing {
+    if may_follow(rest.rows, below, row.width(), is_ended) {
+      joins_pieces(above, old row, row, rest.rows)
+    }
+  } by {
+    ahead.nothing_beats_the_best_case(rest.rows, below, regions.width(), is_ended)
+  }
 
   // Every region has a way down by now, so the cell under its exit can stand for it.
   exits = regions.exits(row.floors)
@@ -65,7 +102,7 @@ fn open_doors(edit regions: Regions, above: Rows, edit row: Row, below: [Row], i
   proof links_stand_for_the_rows_above(outlook, regions, above, row, exits, view)
   for spot in mending.scattered_spots(row.width(), regions.row) {
     invariant is_in_step(outlook, regions, above, row, exits, view)
-    invariant only_opens_plain_walls(old row, row)
+    invariant only_opens_plain_walls(old row, row) and opens_only_doors(above, old row, row, view)
 
     if row.at(spot) == :plain {
       open_if_door(edit outlook, edit regions, edit row, exits, spot, above, proof_only(view))
@@ -85,7 +122,7 @@ fn open_if_door(
   proved require is_in_step(outlook, regions, above, row, exits, view)
   proved require fits(spot, row.width()) and row.at(spot) == :plain
   claim is_in_step(outlook, regions, above, row, exits, view)
-  claim only_opens_plain_walls(old row, row)
+  claim only_opens_plain_walls(old row, row) and opens_only_doors(above, old row, row, view)
 
   column = spot.column
   beyond = if spot.place == :side { exits[column + 1] } else { column }
@@ -110,4 +147,6 @@ fn open_if_door(
     exits[column],
     beyond,
   )
+
+  proof a_door_joins_pieces(old regions, above, old row, row, exits, view, spot)
 }

@@ -23,10 +23,15 @@ pub type HoldingMender {
   claim if @is_all_printed() {
     is_perfect(@printed) and @printed.last()?.floors == @drawn.last()?.floors
   }
+  // No such maze could be made of the drawing by altering fewer walls.
+  claim if @is_all_printed() { alters_fewest(@drawn, @printed, @top.size) }
   claim @regions.width() == @top.size
     and is_rectangle(@drawn, @top.size)
     and is_rectangle(@printed, @top.size)
   claim if not @is_all_printed() { remembers(@regions, @printed) }
+  claim if not @is_all_printed() {
+    has_only_joined_pieces(@drawn, @printed, @top.size, @is_finished)
+  }
 
 // Starts a maze with this top edge, which keeps `hold` rows back. A hold of 0 gives the same
 // answers as a `Mender`.
@@ -123,8 +128,10 @@ fn HoldingMender.release(edit self) -> MendedRow {
   printed = doors.mend_between(edit @regions, @printed, drawn, @held, @is_finished)
   if @is_finished and @held.is_empty() {
     proof last_row_makes_a_tree(@printed, printed, old @regions, @regions)
+    proof the_last_held_row_alters_fewest(@drawn, @printed, drawn, printed)
   } else {
     @regions.descend(printed.floors)
+    proof joined_pieces_add_up(@drawn, @printed, drawn, @held, printed, @is_finished)
   }
 
   @printed = proof_only(@printed + [printed])

@@ -4,8 +4,9 @@
 // `HoldingMender` does the same, but keeps a few rows back to spare more favorites.
 must only panic explicitly
 
-part holding, proofs/mender
+part holding, proofs/holding, proofs/mender
 
+import ./ahead { may_follow, pieces_in, pieces_under }
 import ./doors
 import ./fewest {
   alters_fewest, is_mending_of, opened_in_row, passages_of, spares_favorites, walls_opened,

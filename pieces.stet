@@ -151,3 +151,111 @@ pub proof fn labels_spread(passages: [Passage], label: fn(Cell) -> Cell) {
 
   if passages.size > 0 { labels_spread(passages[..passages.size - 1], label) }
 }
+
+// How many pieces end in the rows from `top` down.
+pub spec fn pieces_from(passages: [Passage], width: Int, top: Int, height: Int) -> Int {
+  claim result >= 0
+  claim if 0 <= top <= height {
+    result == piece_ends(passages, width, height).size - piece_ends(passages, width, top).size
+  }
+
+  decreases height - top
+
+  if top >= height { return 0 }
+  ends_in_row(passages, top, width).size + pieces_from(passages, width, top + 1, height)
+}
+
+// Connecting more makes no new piece, and there's one fewer if `gone` no longer ends one.
+pub proof fn joining_makes_no_pieces(
+  passages: [Passage],
+  more: [Passage],
+  width: Int,
+  top: Int,
+  height: Int,
+  gone: Cell,
+) {
+  require every passage in passages { connects(more, passage.from, passage.to) }
+
+  spec has_gone = is_inside(gone, width, height)
+    and gone.row >= top
+    and ends_piece(passages, gone)
+    and not ends_piece(more, gone)
+  claim pieces_from(more, width, top, height) + Int(has_gone)
+    <= pieces_from(passages, width, top, height)
+
+  decreases height - top
+
+  if top < height {
+    joining_makes_no_pieces(passages, more, width, top + 1, height, gone)
+    joining_makes_no_ends(passages, more, top, width, gone)
+  }
+}
+
+proof fn joining_makes_no_ends(
+  passages: [Passage],
+  more: [Passage],
+  row: Int,
+  width: Int,
+  gone: Cell,
+) {
+  require every passage in passages { connects(more, passage.from, passage.to) }
+
+  spec has_gone = gone.row == row
+    and 0 <= gone.column < width
+    and ends_piece(passages, gone)
+    and not ends_piece(more, gone)
+  claim ends_in_row(more, row, width).size + Int(has_gone) <= ends_in_row(passages, row, width).size
+
+  decreases width
+
+  if width > 0 {
+    joining_makes_no_ends(passages, more, row, width - 1, gone)
+    labels_spread(passages, cell => region(more, cell))
+  }
+}
+
+// There's one piece fewer once the pieces of `a` and `b` are joined. This follows each to its end.
+pub proof fn joining_two_pieces(
+  passages: [Passage],
+  more: [Passage],
+  width: Int,
+  top: Int,
+  height: Int,
+  a: Cell,
+  b: Cell,
+) {
+  require every passage in passages { connects(more, passage.from, passage.to) }
+  require stays_inside(passages, width, height)
+  require is_inside(a, width, height), is_inside(b, width, height), a.row >= top, b.row >= top
+  require not connects(passages, a, b), connects(more, a, b)
+  claim pieces_from(more, width, top, height) < pieces_from(passages, width, top, height)
+  decreases (2 * height - a.row - b.row, a.column + b.column)
+
+  labels_spread(passages, cell => region(more, cell))
+  labels_spread(passages, cell => if is_inside(cell, width, height) { a } else { cell })
+  spec is_fewer = pieces_from(more, width, top, height) < pieces_from(passages, width, top, height)
+  prove every other: Cell {
+    if connects(passages, a, other) and is_nearer_the_end(other, a) { is_fewer }
+  } by {
+    joining_two_pieces(passages, more, width, top, height, other, b)
+  }
+
+  prove every other: Cell {
+    if connects(passages, b, other) and is_nearer_the_end(other, b) { is_fewer }
+  } by {
+    joining_two_pieces(passages, more, width, top, height, a, other)
+  }
+
+  joining_makes_no_pieces(
+    passages,
+    more,
+    width,
+    top,
+    height,
+    if is_nearer_the_end(a, b) { b } else { a },
+  )
+}
+
+spec fn is_nearer_the_end(cell: Cell, than: Cell) -> Bool {
+  cell.row > than.row or (cell.row == than.row and 0 <= cell.column < than.column)
+}

@@ -258,3 +258,105 @@ proof fn one_more_link(
     pieces.connects_as_much(passages + [door], more, from, to)
   }
 }
+
+// Each gap that the row has gained leaves one piece fewer, if `rest` is drawn below it.
+spec fn joins_pieces(above: [Row], before: Row, after: Row, rest: [Row]) -> Bool {
+  after.gaps() + pieces_under(above, after, rest)
+    <= before.gaps() + pieces_under(above, before, rest)
+}
+
+spec fn opens_only_doors(above: [Row], before: Row, after: Row, view: [Row]) -> Bool {
+  every rest: Drawing {
+    if is_within(rest.rows, view, before.width()) { joins_pieces(above, before, after, rest.rows) }
+  }
+}
+
+proof fn a_door_joins_pieces(
+  regions: Regions,
+  above: [Row],
+  before: Row,
+  after: Row,
+  exits: [Size],
+  view: [Row],
+  spot: Spot,
+) {
+  require knows(regions, above, before), regions.has_exits(before.floors, exits), view.size >= 1
+  require fits(spot, before.width()),
+    after.width() == before.width(),
+    after.gaps() == before.gaps() + 1
+
+  spec y = above.size
+  spec door = passage_at(spot, y)
+
+  require every passage: Passage {
+    (is_side_gap(after.sides, y, passage) or is_floor_gap(after.floors, y, passage))
+      == (is_side_gap(before.sides, y, passage)
+        or is_floor_gap(before.floors, y, passage)
+        or passage == door)
+  }
+
+  require not connects(stacked(above, before, view), door.from, door.to)
+
+  claim every rest: Drawing {
+    if is_within(rest.rows, view, before.width()) { joins_pieces(above, before, after, rest.rows) }
+  } by {
+    (all, more) = (stacked(above, before, rest.rows), stacked(above, after, rest.rows))
+    a = Cell { row: y + 1, column: exits[spot.column] }
+    b = Cell {
+      row: y + 1,
+      column: if spot.place == :side { exits[spot.column + 1] } else { spot.column },
+    }
+
+    ahead.the_view_connects_as_much(above, before, rest.rows, view, door.from, door.to)
+    exits_stand_for_cells(regions, above, before, exits, rest.rows)
+    prove connects(all, door.from, a) and connects(all, door.to, b)
+    pieces.more_passages_connect_more(all, more)
+    prove more.has(door)
+    pieces.labels_spread(all, cell => region(more, cell))
+    prove connects(more, a, b)
+    pieces.joining_two_pieces(all, more, before.width(), y + 1, y + 1 + rest.rows.size, a, b)
+  }
+}
+
+proof fn doors_add_up(drawn: [Wall], mended: [Wall], after: [Wall]) {
+  require mended.size == drawn.size, only_opens_plain(mended, after)
+  claim opened(drawn, after) <= opened(drawn, mended) + gaps(after) - gaps(mended)
+}
+
+proof fn the_row_is_next(regions: Regions, above: [Row], drawn: Row, rest: [Row]) {
+  require remembers(regions, above)
+  claim mending.is_next_in_drawing(above + [drawn] + rest, regions, drawn, rest.is_empty())
+
+  pieces.more_passages_connect_more([], regions.passages)
+}
+
+// The two ends of a passage that was closed are still connected.
+proof fn mending_makes_no_pieces(
+  regions: Regions,
+  above: [Row],
+  drawn: Row,
+  row: Row,
+  rest: [Row],
+) {
+  require knows(regions, above, row), only_opens_or_closes(drawn.sides, drawn.floors, row)
+  require every column, side in drawn.sides {
+    if side == :open { regions.root(column) == regions.root(column + 1) }
+  }
+
+  claim ends_in_row(passages_of(above + [drawn] + rest), above.size, row.width()).size
+      + pieces_under(above, row, rest)
+    <= pieces_in(above, [drawn] + rest, row.width())
+
+  (all, more) = (stacked(above, drawn, rest), stacked(above, row, rest))
+  prove above + ([drawn] + rest) == above + [drawn] + rest
+  pieces.more_passages_connect_more(regions.passages, more)
+  prove every passage in all { connects(more, passage.from, passage.to) }
+  pieces.joining_makes_no_pieces(
+    all,
+    more,
+    row.width(),
+    above.size + 1,
+    above.size + 1 + rest.size,
+    Cell { row: 0, column: 0 },
+  )
+}
