@@ -1,8 +1,10 @@
 // What the proofs need in order to talk about rows that haven't printed yet. Nothing here is
 // compiled.
-import ./fewest { just_favorites, passages_of }
-import ./maze { has_gap, has_passage, is_floor_gap, is_rectangle, is_side_gap }
-import ./pieces { pieces_from }
+import ./fewest {
+  completes, favorites_lost, just_favorites, loses_fewest, new_passages, passages_of,
+}
+import ./maze { Drawing, has_gap, has_passage, is_floor_gap, is_rectangle, is_side_gap }
+import ./pieces { piece_ends, pieces_from }
 import ./regions { Width }
 import ./routes { Cell, Passage, connects, region }
 import ./walls { Row, Wall }
@@ -113,4 +115,66 @@ pub proof fn the_view_connects_as_much(
   }
 
   pieces.labels_spread(stacked(above, row, rest), cell => region(all, squashed(cell, height)))
+}
+
+// With every ordinary wall in hand out of the way, each piece but one costs a favorite.
+pub spec fn favorites_needed(above: [Row], hand: [Row], width: Width, is_ended: Bool) -> Int {
+  if is_ended and hand.is_empty() { return 0 }
+  pieces_in(above, best_case(hand, width, is_ended), width) - 1
+}
+
+proof fn a_rival_loses_what_is_needed(
+  drawing: [Row],
+  above: [Row],
+  rival: [Row],
+  width: Width,
+  is_ended: Bool,
+) {
+  require above.size < drawing.size, is_rectangle(drawing, width)
+  require completes(rival, above, width, drawing.size, is_ended)
+  claim favorites_needed(above, drawing[above.size..], width, is_ended)
+    <= favorites_lost(drawing, rival, above.size)
+
+  view = above + best_case(drawing[above.size..], width, is_ended)
+  lost = new_passages(view, rival, drawing.size)
+  fewest.new_passages_are_favorites(drawing, view, rival, width, above.size, drawing.size)
+  prove favorites_lost(drawing, rival[..drawing.size], above.size)
+    == favorites_lost(drawing, rival, above.size)
+
+  all = passages_of(view)
+  kept = passages_of(rival).filter(passage => not lost.has(passage))
+  pieces.more_passages_connect_more([], all)
+  prove every passage in kept {
+    connects(all, squashed(passage.from, view.size), squashed(passage.to, view.size))
+  } by {
+    (from, to) = (squashed(passage.from, view.size), squashed(passage.to, view.size))
+    prove from == to or has_passage(view, Passage { from, to })
+    prove from == to or all.has(Passage { from, to })
+  }
+
+  pieces.labels_spread(kept, cell => region(all, squashed(cell, view.size)))
+  maze.a_perfect_maze_joins_pieces(rival, kept, lost, piece_ends(all, width, view.size))
+}
+
+pub proof fn losing_what_is_needed_is_fewest(
+  drawing: [Row],
+  above: [Row],
+  printed: [Row],
+  width: Width,
+  is_ended: Bool,
+) {
+  require above.size < drawing.size, is_rectangle(drawing, width), above.is_prefix_of(printed)
+  require favorites_lost(drawing, printed, above.size)
+    <= favorites_needed(above, drawing[above.size..], width, is_ended)
+  claim loses_fewest(drawing, printed, above.size, width, is_ended)
+
+  prove printed[..above.size] == above
+  prove every rival: Drawing {
+    if completes(rival.rows, above, width, drawing.size, is_ended) {
+      favorites_lost(drawing, printed, above.size)
+        <= favorites_lost(drawing, rival.rows, above.size)
+    }
+  } by {
+    a_rival_loses_what_is_needed(drawing, above, rival.rows, width, is_ended)
+  }
 }

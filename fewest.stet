@@ -51,6 +51,36 @@ pub spec fn spares_favorites(
   }
 }
 
+// No perfect maze that has the same first `start` rows opens fewer of the favorites that are drawn
+// below those. It has to end with the drawing if that's ended, and otherwise to go on below it.
+pub spec fn loses_fewest(
+  drawing: [Row],
+  maze: [Row],
+  start: Int,
+  width: Int,
+  is_ended: Bool,
+) -> Bool {
+  0 <= start <= maze.size and every rival: Drawing {
+    if completes(rival.rows, maze[..start], width, drawing.size, is_ended) {
+      favorites_lost(drawing, maze, start) <= favorites_lost(drawing, rival.rows, start)
+    }
+  }
+}
+
+// A perfect maze that begins with the rows above. It has `height` rows if it's ended, or else more.
+pub spec fn completes(rows: [Row], above: [Row], width: Int, height: Int, is_ended: Bool) -> Bool {
+  is_perfect(rows)
+    and is_rectangle(rows, width)
+    and above.is_prefix_of(rows)
+    and if is_ended { rows.size == height } else { rows.size > height }
+}
+
+// How many of the drawing's favorites are opened, from row `start` down.
+pub spec fn favorites_lost(drawing: [Row], maze: [Row], start: Int) -> Int {
+  range_list(max(start, 0), min(drawing.size, maze.size))
+    .sum(y => favorites_opened(drawing[y].sides, drawing[y].floors, maze[y]))
+}
+
 // A perfect maze that has another row after those above, and ends there just if that's the last.
 pub spec fn carries_on(rows: [Row], above: [Row], width: Int, is_last: Bool) -> Bool {
   is_perfect(rows)

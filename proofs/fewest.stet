@@ -134,6 +134,52 @@ pub proof fn one_more_row(drawing: [Row], maze: [Row], drawn: Row, printed: Row)
       + differences(drawn.floors, printed.floors)
 }
 
+pub proof fn one_more_row_of_favorites(drawing: [Row], maze: [Row], printed: Row, start: Int) {
+  require 0 <= start <= maze.size < drawing.size
+
+  spec drawn = drawing[maze.size]
+  claim favorites_lost(drawing, maze + [printed], start)
+    == favorites_lost(drawing, maze, start) + favorites_opened(drawn.sides, drawn.floors, printed)
+}
+
+// `view` is the maze above `start`, and below that it has no wall but the drawing's favorites. So
+// the only passages that the maze adds to it are favorites.
+pub proof fn new_passages_are_favorites(
+  drawing: [Row],
+  view: [Row],
+  maze: [Row],
+  width: Int,
+  start: Int,
+  count: Int,
+) {
+  require 0 <= start <= drawing.size <= view.size <= maze.size, 0 <= count <= drawing.size
+  require view.size > drawing.size or maze.size == drawing.size
+  require is_rectangle(drawing, width), is_rectangle(maze, width)
+  require every y in 0..drawing.size {
+    if y < start {
+      view[y] == maze[y]
+    } else {
+      view[y].sides == just_favorites(drawing[y].sides)
+        and view[y].floors == just_favorites(drawing[y].floors)
+    }
+  }
+
+  claim new_passages(view, maze, count).size <= favorites_lost(drawing, maze[..count], start)
+  decreases count
+
+  if count > 0 {
+    y = count - 1
+    new_passages_are_favorites(drawing, view, maze, width, start, y)
+    one_more_row_of_passages(view, maze, y)
+    if y >= start {
+      favorites_are_what_is_left(drawing[y].sides, maze[y].sides)
+      favorites_are_what_is_left(drawing[y].floors, maze[y].floors)
+      one_more_row_of_favorites(drawing, maze[..y], maze[y], start)
+      prove maze[..count] == maze[..y] + [maze[y]]
+    }
+  }
+}
+
 proof fn one_more_row_of_passages(before: [Row], after: [Row], y: Int) {
   require y >= 0
   claim new_passages(before, after, y + 1).size
