@@ -3,9 +3,10 @@
 part proofs/doors
 
 import ./ahead {
-  best_case, is_within, lowered, may_follow, moved, pieces_in, pieces_under, squashed, stacked,
+  best_case, cleared, favorites_needed, is_within, lowered, may_follow, moved, pieces_in,
+  pieces_under, squashed, stacked,
 }
-import ./fewest { opened, opened_in_row, passages_of }
+import ./fewest { favorites_opened, opened, opened_in_row, passages_of }
 import ./maze {
   Drawing, across, down, has_gap, has_passage, is_floor_gap, is_rectangle, is_side_gap,
 }
@@ -52,6 +53,11 @@ pub fn mend_between(
     }
   }
 
+  // The favorites that it opens are among those that the rows in hand have to lose.
+  claim favorites_opened(drawn.sides, drawn.floors, result)
+      + favorites_needed(above + [result], below, regions.width(), is_ended)
+    <= favorites_needed(above, [drawn] + below, regions.width(), is_ended)
+
   is_last = is_ended and below.is_empty()
   var row = mending.mend(edit regions, drawn, seed: regions.row, is_last: is_last)
   spec mended = row
@@ -67,9 +73,18 @@ pub fn mend_between(
     mending_makes_no_pieces(regions, above, drawn, row, rest.rows)
   }
 
+  spec view = best_case(below, regions.width(), is_ended)
+  prove favorites_opened(drawn.sides, drawn.floors, row) + Int(is_last)
+      <= ends_in_row(stacked(above, cleared(drawn), view), above.size, width).size by {
+    spec whole = Drawing { rows: above + [cleared(drawn)] + view }
+    the_row_is_next(old regions, above, cleared(drawn), view)
+    prove mending.is_next_in_drawing(whole.rows, old regions, cleared(drawn), is_last)
+  }
+
   if not is_last { open_doors(edit regions, above, edit row, below, is_ended) }
   proof doors_add_up(drawn.sides, mended.sides, row.sides)
   proof doors_add_up(drawn.floors, mended.floors, row.floors)
+  proof the_rest_needs_no_more(above, drawn, row, below, regions.width(), is_ended)
   row
 }
 
@@ -88,6 +103,8 @@ fn open_doors(edit regions: Regions, above: Rows, edit row: Row, below: [Row], i
     ahead.nothing_beats_the_best_case(rest.rows, below, regions.width(), is_ended)
   }
 
+  claim only_favorites_divide(above, row, best_case(below, regions.width(), is_ended))
+
   // Every region has a way down by now, so the cell under its exit can stand for it.
   exits = regions.exits(row.floors)
   var outlook = Outlook.of(below, regions.width(), is_ended)
@@ -100,7 +117,12 @@ fn open_doors(edit regions: Regions, above: Rows, edit row: Row, below: [Row], i
   }
 
   proof links_stand_for_the_rows_above(outlook, regions, above, row, exits, view)
-  for spot in mending.scattered_spots(row.width(), regions.row) {
+  order = mending.scattered_spots(row.width(), regions.row)
+  for at, spot in order {
+    invariant every done in 0..at {
+      if row.at(order[done]) == :plain { is_bypassed(above, row, view, order[done]) }
+    }
+
     invariant is_in_step(outlook, regions, above, row, exits, view)
     invariant only_opens_plain_walls(old row, row) and opens_only_doors(above, old row, row, view)
 
@@ -123,6 +145,10 @@ fn open_if_door(
   proved require fits(spot, row.width()) and row.at(spot) == :plain
   claim is_in_step(outlook, regions, above, row, exits, view)
   claim only_opens_plain_walls(old row, row) and opens_only_doors(above, old row, row, view)
+  claim is_bypassed(above, row, view, spot)
+  claim every other: Spot {
+    if is_bypassed(above, old row, view, other) { is_bypassed(above, row, view, other) }
+  }
 
   column = spot.column
   beyond = if spot.place == :side { exits[column + 1] } else { column }
@@ -149,4 +175,5 @@ fn open_if_door(
   )
 
   proof a_door_joins_pieces(old regions, above, old row, row, exits, view, spot)
+  proof pieces.more_passages_connect_more(stacked(above, old row, view), stacked(above, row, view))
 }

@@ -64,7 +64,11 @@ export fn HoldingMender.push(edit self, sides: [Wall], floors: [Wall]) -> List<M
     result.size == Int((old @held).size >= @hold) and @has_returned(result, old self)
   }
 
+  // proved.stet shows that this makes the row the top of a best mending of the rows in hand.
+  claim if succeeds { @has_lost_only_what_was_needed((old @printed).size) }
+
   @accept(sides, floors)
+  prove @printed[..@printed.size] == @printed and @has_lost_only_what_was_needed(@printed.size)
   if @held.size > @hold { [@release()] } else { [] }
 }
 
@@ -77,6 +81,10 @@ export fn HoldingMender.finish(edit self, sides: [Wall], floors: [Wall]) -> List
   claim if fails { identical(self, old self) }
   claim if succeeds { @drawn == old @drawn + [Row { sides, floors }] }
   claim if succeeds { @is_all_printed() and @has_returned(result, old self) }
+  claim if succeeds { @has_lost_only_what_was_needed((old @printed).size) }
+  claim if succeeds {
+    loses_fewest(@drawn, @printed, (old @printed).size, @top.size, is_ended: true)
+  }
 
   @accept(sides, floors)
   @stop()
@@ -91,6 +99,10 @@ export fn HoldingMender.stop(edit self) -> List<MendedRow> fails Problem {
   claim if fails { identical(self, old self) }
   claim @drawn == old @drawn
   claim if succeeds { @is_all_printed() and @has_returned(result, old self) }
+  claim if succeeds { @has_lost_only_what_was_needed((old @printed).size) }
+  claim if succeeds {
+    loses_fewest(@drawn, @printed, (old @printed).size, @top.size, is_ended: true)
+  }
 
   if @is_finished { fail :already_finished }
   if @held.is_empty() { fail :nothing_held }
@@ -99,11 +111,19 @@ export fn HoldingMender.stop(edit self) -> List<MendedRow> fails Problem {
   var mended = List<MendedRow>()
   while not @held.is_empty() {
     invariant @is_finished and @drawn == old @drawn and @has_returned(mended, old self)
+    invariant @has_lost_only_what_was_needed((old @printed).size)
     decreases @held.size
 
     mended.push(@release())
   }
 
+  proof ahead.losing_what_is_needed_is_fewest(
+    @drawn,
+    old @printed,
+    @printed,
+    @regions.width(),
+    is_ended: true,
+  )
   mended
 }
 
@@ -122,6 +142,13 @@ fn HoldingMender.release(edit self) -> MendedRow {
   claim @has_returned([result], old self)
     and @drawn == old @drawn
     and @is_finished == old @is_finished
+  claim every start in 0..=(old @printed).size {
+    if (old self).has_lost_only_what_was_needed(start) { @has_lost_only_what_was_needed(start) }
+  } by {
+    fewest.one_more_row_of_favorites(@drawn, old @printed, result.walls, start)
+    prove @printed[..start] == (old @printed)[..start]
+      and old @held == [@drawn[(old @printed).size]] + @held
+  }
 
   number = @regions.row
   drawn = @held.remove(0)
@@ -156,6 +183,17 @@ pub spec fn HoldingMender.has_returned(self, rows: [MendedRow], before: HoldingM
         and row.walls == @printed[start + at]
         and row.reports(@top, @drawn[start + at])
     }
+}
+
+// The favorites that were lost from row `start` on, and those that the held rows still have to
+// lose, come to no more than had to be lost then.
+pub spec fn HoldingMender.has_lost_only_what_was_needed(self, start: Int) -> Bool {
+  width = @regions.width()
+  0 <= start <= @printed.size
+    and start <= @drawn.size
+    and favorites_lost(@drawn, @printed, start)
+        + favorites_needed(@printed, @held, width, @is_finished)
+      <= favorites_needed(@printed[..start], @drawn[start..], width, @is_finished)
 }
 
 // The row lists and shows just what was altered in the one that was drawn.

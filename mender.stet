@@ -6,10 +6,11 @@ must only panic explicitly
 
 part holding, proofs/holding, proofs/mender
 
-import ./ahead { may_follow, pieces_in, pieces_under }
+import ./ahead { favorites_needed, may_follow, pieces_in, pieces_under }
 import ./doors
 import ./fewest {
-  alters_fewest, is_mending_of, opened_in_row, passages_of, spares_favorites, walls_opened,
+  alters_fewest, favorites_lost, is_mending_of, loses_fewest, opened_in_row, passages_of,
+  spares_favorites, walls_opened,
 }
 import ./maze { Drawing, has_gap, is_perfect, is_rectangle, is_side_gap }
 import ./mending { remembers }

@@ -2,6 +2,7 @@
 part proofs/mending, proofs/sparing
 
 import random
+import ./ahead { cleared }
 import ./fewest { favorites_opened, just_favorites, opened_in_row, openings, passages_of }
 import ./maze { Drawing, across, down, has_gap, is_perfect, is_rectangle, is_side_gap }
 import ./pieces { ends_in_row, ends_piece }
@@ -43,6 +44,14 @@ pub fn mend(edit regions: Regions, drawn: Row, seed: Int, is_last: Bool) -> Row 
     }
   }
 
+  // Each favorite is opened for a piece that would end here even if no other wall were in the way.
+  claim every drawing: Drawing {
+    if is_next_in_drawing(drawing.rows, old regions, cleared(drawn), is_last) {
+      favorites_opened(drawn.sides, drawn.floors, result) + Int(is_last)
+        <= ends_in_row(passages_of(drawing.rows), regions.row, drawn.width()).size
+    }
+  }
+
   // A passage is only closed if there's another way.
   claim every column, side in drawn.sides {
     if side == :open { regions.root(column) == regions.root(column + 1) }
@@ -71,6 +80,7 @@ pub fn mend(edit regions: Regions, drawn: Row, seed: Int, is_last: Bool) -> Row 
   proof a_settled_row_is_mended(regions, row, is_last)
   proof each_opening_is_for_a_piece(old regions, drawn, closed, Draft { regions, row }, is_last)
   proof no_rival_spares_more(old regions, drawn, spared, Draft { regions, row }, is_last)
+  proof each_favorite_is_for_a_piece(old regions, drawn, spared, is_last)
   row
 }
 

@@ -321,6 +321,11 @@ proof fn a_door_joins_pieces(
 proof fn doors_add_up(drawn: [Wall], mended: [Wall], after: [Wall]) {
   require mended.size == drawn.size, only_opens_plain(mended, after)
   claim opened(drawn, after) <= opened(drawn, mended) + gaps(after) - gaps(mended)
+  claim if every column, wall in drawn {
+    if wall == :favorite { mended[column] != :plain }
+  } {
+    fewest.favorites_opened_in(drawn, after) == fewest.favorites_opened_in(drawn, mended)
+  }
 }
 
 proof fn the_row_is_next(regions: Regions, above: [Row], drawn: Row, rest: [Row]) {
@@ -359,4 +364,63 @@ proof fn mending_makes_no_pieces(
     above.size + 1 + rest.size,
     Cell { row: 0, column: 0 },
   )
+}
+
+// The cells on either side of this wall are connected, if the rows below are as in `view`.
+spec fn is_bypassed(above: [Row], row: Row, view: [Row], spot: Spot) -> Bool {
+  passage = passage_at(spot, above.size)
+  connects(stacked(above, row, view), passage.from, passage.to)
+}
+
+spec fn only_favorites_divide(above: [Row], row: Row, view: [Row]) -> Bool {
+  every spot: Spot {
+    if walls.wall_at(row.sides, row.floors, spot) == :plain { is_bypassed(above, row, view, spot) }
+  }
+}
+
+// Once the doors are open, the plain walls that still stand cut no piece off.
+proof fn the_rest_needs_no_more(
+  above: [Row],
+  drawn: Row,
+  row: Row,
+  below: [Row],
+  width: regions.Width,
+  is_ended: Bool,
+) {
+  spec view = best_case(below, width, is_ended)
+
+  require only_opens_or_closes(drawn.sides, drawn.floors, row), row.width() == width
+  require view.is_empty() or only_favorites_divide(above, row, view)
+
+  claim ends_in_row(stacked(above, cleared(drawn), view), above.size, width).size
+      - Int(view.is_empty())
+      + favorites_needed(above + [row], below, width, is_ended)
+    <= favorites_needed(above, [drawn] + below, width, is_ended)
+
+  prove best_case([drawn] + below, width, is_ended) == [cleared(drawn)] + view
+  prove above + ([cleared(drawn)] + view) == above + [cleared(drawn)] + view
+  if not view.is_empty() {
+    (all, more) = (stacked(above, cleared(drawn), view), stacked(above, row, view))
+    pieces.more_passages_connect_more([], more)
+    prove every passage in all { connects(more, passage.from, passage.to) } by {
+      if not more.has(passage) {
+        spot = Spot {
+          place: if passage.to.row == above.size { :side } else { :floor },
+          column: passage.from.column,
+        }
+
+        prove walls.wall_at(row.sides, row.floors, spot) == :plain
+          and passage == passage_at(spot, above.size)
+      }
+    }
+
+    pieces.joining_makes_no_pieces(
+      all,
+      more,
+      width,
+      above.size + 1,
+      above.size + 1 + view.size,
+      Cell { row: 0, column: 0 },
+    )
+  }
 }

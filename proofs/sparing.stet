@@ -127,11 +127,33 @@ proof fn no_rival_spares_more(
   }
 
   // The mender opened no more favorites than the row gained gaps, which is one for each region.
+  claim favorites_opened(drawn.sides, drawn.floors, done.row) + Int(is_last)
+    <= spared.regions.sealed_count()
+
   fewest.favorites_are_what_is_left(drawn.sides, done.row.sides)
   fewest.favorites_are_what_is_left(drawn.floors, done.row.floors)
   fewest.each_opening_adds_a_gap(just_favorites(drawn.sides), spared.row.sides, done.row.sides)
   fewest.each_opening_adds_a_gap(just_favorites(drawn.floors), spared.row.floors, done.row.floors)
   one_region_stays_sealed(done.regions, done.row, is_last)
+}
+
+proof fn each_favorite_is_for_a_piece(above: Regions, drawn: Row, spared: Draft, is_last: Bool) {
+  require has_added_sides(spared.regions, above, spared.row),
+    needs_only_favorites(spared, drawn, is_last)
+  claim every drawing: Drawing {
+    if is_next_in_drawing(drawing.rows, above, cleared(drawn), is_last) {
+      spared.regions.sealed_count()
+        <= ends_in_row(passages_of(drawing.rows), above.row, drawn.width()).size
+    }
+  } by {
+    prove every passage in passages_of(drawing.rows) {
+      breaks_no_seal(spared.regions, passage, is_last)
+    }
+
+    sealed_regions_end_pieces(spared.regions, passages_of(drawing.rows), is_last)
+  }
+
+  pieces.more_passages_connect_more(above.passages, spared.regions.passages)
 }
 
 // `closed` is the row just after its loops were closed.
