@@ -29,6 +29,13 @@ pub spec fn best_case(rows: [Row], width: Width, is_ended: Bool) -> [Row] {
   rows.map(row => cleared(row)) + if is_ended { [] } else { [corridor(width)] }
 }
 
+pub proof fn a_corridor_is_the_best_case(rows: [Row], width: Width) {
+  claim best_case(rows + [corridor(width)], width, is_ended: true)
+    == best_case(rows, width, is_ended: false)
+
+  prove cleared(corridor(width)) == corridor(width)
+}
+
 // The passages of a maze that has this row between those above and the rest.
 pub spec fn stacked(above: [Row], row: Row, rest: [Row]) -> [Passage] {
   claim every passage: Passage {

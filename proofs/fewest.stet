@@ -142,6 +142,29 @@ pub proof fn one_more_row_of_favorites(drawing: [Row], maze: [Row], printed: Row
     == favorites_lost(drawing, maze, start) + favorites_opened(drawn.sides, drawn.floors, printed)
 }
 
+// Neither drawing more rows nor printing more takes back a favorite that was lost.
+pub proof fn losses_add_up(drawing: [Row], longer: [Row], above: [Row], maze: [Row], start: Int) {
+  require drawing.is_prefix_of(longer), above.is_prefix_of(maze)
+  require 0 <= start <= above.size <= drawing.size, maze.size <= longer.size
+  claim favorites_lost(drawing, maze, start)
+    <= favorites_lost(drawing, above, start) + favorites_lost(longer, maze, above.size)
+  decreases maze.size
+
+  if maze.size > above.size {
+    (earlier, last) = (maze[..maze.size - 1], maze[maze.size - 1])
+    prove maze == earlier + [last]
+    losses_add_up(drawing, longer, above, earlier, start)
+    one_more_row_of_favorites(longer, earlier, last, above.size)
+    if earlier.size < drawing.size {
+      one_more_row_of_favorites(drawing, earlier, last, start)
+    } else {
+      prove favorites_lost(drawing, maze, start) == favorites_lost(drawing, earlier, start)
+    }
+  } else {
+    prove maze == above
+  }
+}
+
 // `view` is the maze above `start`, and below that it has no wall but the drawing's favorites. So
 // the only passages that the maze adds to it are favorites.
 pub proof fn new_passages_are_favorites(
@@ -255,5 +278,25 @@ pub proof fn an_opening_per_piece_is_fewest(drawing: [Row], printed: [Row], widt
       new_passages(drawing, rival.rows, height),
       ends,
     )
+  }
+}
+
+// A drawing that's a perfect maze is its own best rival.
+pub proof fn a_maze_needs_no_altering(drawing: [Row], printed: [Row], width: Int) {
+  require is_mending_of(printed, drawing),
+    is_rectangle(drawing, width),
+    alters_fewest(drawing, printed, width)
+  claim if is_perfect(drawing) { printed == drawing }
+
+  if is_perfect(drawing) {
+    itself = Drawing { rows: drawing }
+    prove walls_altered(drawing, itself.rows) == 0
+    prove walls_altered(drawing, printed) <= 0
+    prove every y in 0..drawing.size { printed[y] == drawing[y] } by {
+      prove differences(drawing[y].sides, printed[y].sides)
+          + differences(drawing[y].floors, printed[y].floors)
+        == 0
+      prove printed[y].sides == drawing[y].sides and printed[y].floors == drawing[y].floors
+    }
   }
 }
