@@ -32,8 +32,6 @@ pub spec fn best_case(rows: [Row], width: Width, is_ended: Bool) -> [Row] {
 pub proof fn a_corridor_is_the_best_case(rows: [Row], width: Width) {
   claim best_case(rows + [corridor(width)], width, is_ended: true)
     == best_case(rows, width, is_ended: false)
-
-  prove cleared(corridor(width)) == corridor(width)
 }
 
 // The passages of a maze that has this row between those above and the rest.
@@ -175,7 +173,6 @@ pub proof fn losing_what_is_needed_is_fewest(
     <= favorites_needed(above, drawing[above.size..], width, is_ended)
   claim loses_fewest(drawing, printed, above.size, width, is_ended)
 
-  prove printed[..above.size] == above
   prove every rival: Drawing {
     if completes(rival.rows, above, width, drawing.size, is_ended) {
       favorites_lost(drawing, printed, above.size)

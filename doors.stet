@@ -13,9 +13,9 @@ import ./maze {
 import ./mending { has_added_sides, remembers }
 import ./outlook { Outlook, link }
 import ./pieces { ends_in_row }
-import ./regions { Regions, later_cells_are_alone }
+import ./regions { Regions }
 import ./routes { Cell, Passage, connects, region }
-import ./walls { Row, Spot, Wall, fits, gaps, only_opens_or_closes, only_opens_walls }
+import ./walls { Row, Spot, Wall, fits, gaps, only_opens_or_closes }
 
 // Rows that only the proofs have.
 type Rows = ProofOnly<List<Row>>

@@ -68,7 +68,6 @@ export fn HoldingMender.push(edit self, sides: [Wall], floors: [Wall]) -> List<M
   claim if succeeds { @has_lost_only_what_was_needed((old @printed).size) }
 
   @accept(sides, floors)
-  prove @printed[..@printed.size] == @printed and @has_lost_only_what_was_needed(@printed.size)
   if @held.size > @hold { [@release()] } else { [] }
 }
 
@@ -110,6 +109,7 @@ export fn HoldingMender.stop(edit self) -> List<MendedRow> fails Problem {
   @is_finished = true
   var mended = List<MendedRow>()
   while not @held.is_empty() {
+    // Each row that's printed is also returned.
     invariant @is_finished and @drawn == old @drawn and @has_returned(mended, old self)
     invariant @has_lost_only_what_was_needed((old @printed).size)
     decreases @held.size

@@ -5,7 +5,7 @@ part proofs/outlook
 import graph
 import ./ahead { best_case }
 import ./fewest { just_favorites }
-import ./maze { down, has_gap, is_floor_gap, is_rectangle, is_side_gap }
+import ./maze { has_gap, is_floor_gap, is_rectangle, is_side_gap }
 import ./regions { Width, columns_through }
 import ./routes { Cell, Passage, connects, region }
 import ./walls { Row, Wall }
@@ -67,13 +67,6 @@ fn Outlook.cross(edit self, sides: [Wall]) {
   }
 
   for column, side in sides {
-    invariant @width == old @width and @row == old @row
-    invariant every passage: Passage {
-      @passages.has(passage)
-        == ((old @passages).has(passage)
-          or (passage.from.column < column and is_side_gap(just_favorites(sides), @row, passage)))
-    }
-
     if side != :favorite { _ = @join(column, column + 1) }
   }
 }

@@ -98,9 +98,6 @@ pub fn push_and_carry_on(edit mender: HoldingMender, row: Row) -> List<Row> {
   spec pushed = mender
   _ = mender.finish(List.filled(width - 1, Wall.open), List.filled(width, Wall.favorite))
 
-  prove mender.printed[..pushed.printed.size] == pushed.printed
-    and pushed.printed[..start] == old mender.printed
-  prove mender.drawn[pushed.printed.size..] == pushed.held + [ahead.corridor(width)]
   proof ahead.a_corridor_is_the_best_case(pushed.held, width)
   proof fewest.losses_add_up(given, mender.drawn, pushed.printed, mender.printed, start)
   proof ahead.losing_what_is_needed_is_fewest(

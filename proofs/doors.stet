@@ -75,12 +75,6 @@ proof fn exits_stand_for_cells(
   claim every column, exit in exits {
     connects(all, Cell { row: y, column }, Cell { row: y + 1, column: exit })
   } by {
-    pieces.connects_as_much(
-      regions.passages,
-      all,
-      Cell { row: y, column },
-      Cell { row: y, column: exit },
-    )
     prove all.has(down(y, exit))
   }
 
@@ -88,13 +82,6 @@ proof fn exits_stand_for_cells(
     if regions.root(column) == regions.root(column + 1) {
       connects(all, Cell { row: y, column }, Cell { row: y, column: column + 1 })
     }
-  } by {
-    pieces.connects_as_much(
-      regions.passages,
-      all,
-      Cell { row: y, column },
-      Cell { row: y, column: column + 1 },
-    )
   }
 
   pieces.more_passages_connect_more(regions.passages, all)
@@ -205,18 +192,13 @@ proof fn routes_are_links(
 
   pieces.more_passages_connect_more([], found)
   pieces.more_passages_connect_more([], regions.passages)
-  prove every column, exit in exits {
-    exit_of(regions, exits, region(regions.passages, Cell { row: y, column })) == exit
-  }
 
   prove every passage in all {
     connects(found, anchor(regions, exits, passage.from), anchor(regions, exits, passage.to))
   } by {
     if is_floor_gap(row.floors, y, passage) {
       prove found.has(link(0, exits[passage.to.column], passage.to.column))
-    } else if passage.from.row > y {
-      prove found.has(moved(passage, -(y + 1)))
-    } else {
+    } else if passage.from.row <= y {
       prove regions.passages.has(passage)
     }
   }
@@ -247,16 +229,6 @@ proof fn one_more_link(
 
   pieces.more_passages_connect_more(passages + [door], more)
   pieces.more_passages_connect_more(more, passages + [door])
-  prove every x in 0..after.width {
-    every y in 0..after.width {
-      (from, to) = (Cell { row, column: x }, Cell { row, column: y })
-      connects(more, from, to) == connects(passages + [door], from, to)
-    }
-  } by {
-    (from, to) = (Cell { row, column: x }, Cell { row, column: y })
-    pieces.connects_as_much(more, passages + [door], from, to)
-    pieces.connects_as_much(passages + [door], more, from, to)
-  }
 }
 
 // Each gap that the row has gained leaves one piece fewer, if `rest` is drawn below it.
@@ -398,7 +370,6 @@ proof fn the_rest_needs_no_more(
     <= favorites_needed(above, [drawn] + below, width, is_ended)
 
   prove best_case([drawn] + below, width, is_ended) == [cleared(drawn)] + view
-  prove above + ([cleared(drawn)] + view) == above + [cleared(drawn)] + view
   if not view.is_empty() {
     (all, more) = (stacked(above, cleared(drawn), view), stacked(above, row, view))
     pieces.more_passages_connect_more([], more)

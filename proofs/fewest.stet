@@ -152,16 +152,9 @@ pub proof fn losses_add_up(drawing: [Row], longer: [Row], above: [Row], maze: [R
 
   if maze.size > above.size {
     (earlier, last) = (maze[..maze.size - 1], maze[maze.size - 1])
-    prove maze == earlier + [last]
     losses_add_up(drawing, longer, above, earlier, start)
     one_more_row_of_favorites(longer, earlier, last, above.size)
-    if earlier.size < drawing.size {
-      one_more_row_of_favorites(drawing, earlier, last, start)
-    } else {
-      prove favorites_lost(drawing, maze, start) == favorites_lost(drawing, earlier, start)
-    }
-  } else {
-    prove maze == above
+    if earlier.size < drawing.size { one_more_row_of_favorites(drawing, earlier, last, start) }
   }
 }
 

@@ -39,8 +39,6 @@ proof fn one_more_row_joins_pieces(whole: [Row], above: [Row], printed: Row, spa
       + pieces_in(above + [printed], rest, width)
     <= pieces_in([], whole, width)
 
-  prove whole[above.size..] == [drawn] + rest
-    and whole[..above.size + 1] == whole[..above.size] + [drawn]
   fewest.one_more_row(whole[..above.size], above, drawn, printed)
 }
 
@@ -70,8 +68,6 @@ proof fn joined_pieces_add_up(
       has_joined_pieces(whole.rows, above + [printed], width)
     }
   } by {
-    rest = Drawing { rows: whole.rows[above.size + 1..] }
-    prove may_follow(rest.rows, below, width, is_ended)
     one_more_row_joins_pieces(whole.rows, above, printed, spare: 0)
   }
 }
@@ -94,9 +90,6 @@ proof fn the_last_held_row_alters_fewest(drawing: [Row], above: [Row], drawn: Ro
   claim alters_fewest(drawing, above + [printed], width)
 
   whole = Drawing { rows: drawing }
-  rest = Drawing { rows: drawing[above.size + 1..] }
-  prove may_follow(rest.rows, [], width, is_ended: true)
-  prove may_become(drawing, whole.rows, above.size, width, is_ended: true)
   one_more_row_joins_pieces(whole.rows, above, printed, spare: 1)
   fewest.an_opening_per_piece_is_fewest(drawing, above + [printed], width)
 }
