@@ -24,11 +24,10 @@ These hold whatever the hold, and however the maze is ended.
 - The final row is the child's, and the library adds none of its own.
 - The top and bottom edges print as drawn, with any number of gaps or none, so a maze can have no
   way in or out. The left and right edges are always walls, and a route never goes outside the maze.
-- With a hold of N, a row comes back as soon as N more have been given, and no sooner.
 - Until the maze is ended, more rows are assumed to follow. No wall is opened for a row that hasn't
   been given.
-- A wall is opened in the lowest row that will do. So a hold only alters a row to spare a favorite,
-  and a drawing with no favorites is mended the same way whatever the hold.
+- A wall is opened in the lowest row that will do. So a hold only opens one early to spare a
+  favorite, and a drawing with no favorites is mended the same way whatever the hold.
 - A maze that's ended refuses a row or a stop as already finished, whatever else is wrong with it. A
   bad width is reported before a bad hold.
 - A byte that isn't a wall is a mistake in the C code, and aborts the program.

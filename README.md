@@ -199,17 +199,17 @@ Memory and the time for a row grow with the hold times the width, and not with t
 ## What's proved
 
 These hold of the `walls`, `changes` and `text` that come back, for every drawing of any size. The
-claims are in mender.stet and proved.stet. maze.stet says what a route is, fewest.stet what
-"fewest" means, and reading.stet how the paper is read.
+claims are in mender.stet, holding.stet and proved.stet. maze.stet says what a route is, fewest.stet
+what "fewest" means, and reading.stet how the paper is read.
 
 - The finished maze has exactly one route between any two cells. That's said of the rows just as
   they were returned, so none ever has to be taken back.
-- A drawing that's already such a maze comes through untouched, if its last row goes to `finish`.
+- A drawing that's already such a maze comes through untouched, if it's ended at its last row.
 - The mender alters the fewest walls that could make the drawing such a maze, as few as someone who
   saw all of it first.
-- Each row opens the fewest of its favorites that any such maze could, given the rows that have
-  printed. That's not the fewest for the whole drawing. A row that has printed can't help, so a cup
-  of favorites under a printed lid loses one.
+- With no hold, each row opens the fewest of its favorites that any such maze could, given the rows
+  that have printed. That's not the fewest for the whole drawing. A row that has printed can't help,
+  so a cup of favorites under a printed lid loses one.
 - A wall is only ever opened, or a side closed with a plain wall. A favorite that's left standing
   is still a favorite.
 - Every altered wall is listed once, with what was drawn and what was printed, and no other wall is.
@@ -219,6 +219,18 @@ claims are in mender.stet and proved.stet. maze.stet says what a route is, fewes
 - The top and bottom edges are left as drawn, and rows are numbered in order from 0.
 - Every row that fits is accepted until the maze is finished, and a refused call changes nothing.
 - No call goes on forever, and none crashes, apart from the two checks below.
+
+When rows are held, all of that is proved for every hold and for both ways of ending, apart from the
+line about favorites. So are these:
+
+- With a hold of N, a row comes back as soon as N more have been given, and no sooner. The rest come
+  back when the maze is ended, so each accepted row comes back exactly once, in order.
+- A row that comes back from `push` is the top row of a best mending of the *rows in hand*, which
+  are that row and the later ones given so far. A best mending opens as few of their favorites as
+  any maze could that begins with the printed rows and goes on below the rows in hand.
+- The rows that come back at the end open as few of their favorites as any maze could that begins
+  with the printed rows. So if nothing printed before the end, no mending could lose fewer.
+- A hold is accepted just if it's from 0 to 100, and a stop just if a row is held.
 
 The proofs stop where C begins, so they don't cover the generated binding or the example caller.
 Nor do they cover running out of memory, which aborts the program. They take as given the claims of
@@ -233,10 +245,15 @@ Stet's own libraries, which are proved separately.
 
 - That a loop is closed at its rightmost passage in the row that completes it.
 - That the same drawing is always mended the same way.
+- That the same passages are closed whatever the hold, and that ties look random with one.
+- That a hold of 0 gives a `Mender`'s answers, as any hold does if there are no favorites.
 - Which `Problem` a refused call gives.
 - The example caller. It's tried with each character of a drawing spoiled in turn, and has to read
   that as a wall or report it. Given random drawings with stray lines, from a file and at a
   terminal, it has to print the finished maze of their whole rows. The same goes for a read error at
-  any byte of a drawing. It also has to fail if a full disk cuts any of its output short.
-- The C interface, including that nothing leaks. The tests mend a maze that's a million rows long
-  and one that's a million cells wide. A row of 16 cells took about 3 µs when it was timed by hand.
+  any byte of a drawing. It also has to fail if a full disk cuts any of its output short. All but
+  the first of those are tried with `--hold 2` as well, and so is when each row prints.
+- The C interface, including that nothing leaks, even if a maze is dropped with rows held. The
+  tests mend a maze that's a million rows long and one that's a million cells wide, with a hold and
+  without. Timed by hand, a row of 16 cells took about 3 µs, or 6 µs with a hold of 5 and 30 µs with
+  a hold of 100.

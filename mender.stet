@@ -27,7 +27,7 @@ pub type Problem =
   | bad_width
   // A row needs a floor for each cell of the top edge, and one side fewer.
   | row_does_not_fit
-  // The last row has already been printed.
+  // The last row has already been printed, after a `finish` or a `stop`.
   | already_finished
   // A hold has to be from 0 to 100 rows.
   | bad_hold
