@@ -1,20 +1,25 @@
 # Notes
 
 ## Open questions
-None.
+- May a row that's taken back leave a trace on the example caller's paper? The ticket doesn't name
+  rule 9, so for now it may not, and `undo` is refused wherever it could. With `--hold 1`, that's
+  nearly always once a row has printed. If rule 9 were eased, `undo` would only be refused where the
+  library refuses, and where rule 8 needs the last held row to finish the paper.
 
 ## What must always hold
-These hold whatever the hold, and however the maze is ended.
+These hold whatever the hold, and however the maze is ended. A row that has been taken back is no
+longer part of the drawing, nor a whole row.
 
 1. The finished maze has exactly one route between any two cells.
-2. Every accepted row comes back exactly once, in order, by the time the maze is ended, and never
-   changes afterward.
+2. A row that was taken back never comes back. Every other accepted row comes back exactly once, in
+   order, by the time the maze is ended, and never changes afterward.
 3. A drawing that is already such a maze comes through untouched.
 4. Every wall that was altered is listed and marked, and nothing else is.
 5. No more walls are altered than have to be.
 6. Each row spares favorites as well as the rows in hand allow, which are that row and all later
-   ones given so far. If nothing prints before the maze is ended, no mending could lose fewer.
-7. A call that is refused changes nothing: we can fix it and carry on.
+   ones that are held as it prints. If nothing prints before the maze is ended, no mending could
+   lose fewer.
+7. A call that is refused, such as a take-back, changes nothing: we can fix it and carry on.
 8. Whatever the input, if the example caller prints anything and its printer works, the paper ends
    up holding a finished maze with exactly one route between any two cells.
 9. The example caller's paper and list of changes are just what the top edge and the whole rows
@@ -28,8 +33,14 @@ These hold whatever the hold, and however the maze is ended.
   been given.
 - A wall is opened in the lowest row that will do. So a hold only opens one early to spare a
   favorite, and a drawing with no favorites is mended the same way whatever the hold.
-- A maze that's ended refuses a row or a stop as already finished, whatever else is wrong with it. A
-  bad width is reported before a bad hold.
+- A maze that's ended refuses a row, a stop or a take-back as already finished, whatever else is
+  wrong with it. A bad width is reported before a bad hold.
+- To keep rules 3 and 5, a take-back is refused just if a wall that has printed as opened could turn
+  out to be needless without that row.
+- A row that has printed isn't mended again after a take-back. So it may have a wall opened early for
+  a favorite that's gone, or lack one that would have spared a favorite in the next row given.
+- To keep rules 8 and 9, the example caller also refuses an `undo` just if, without that row, some
+  way of going on or ending would have printed the rows so far differently.
 - A byte that isn't a wall is a mistake in the C code, and aborts the program.
 - A passage that's closed becomes a plain wall. Only sides are ever closed, and of those that make a
   loop, it's the one furthest right. The same passages are closed whatever the hold.
@@ -44,8 +55,8 @@ These hold whatever the hold, and however the maze is ended.
   around a line, are skipped.
 - The example caller's hold is written in digits alone, as in `--hold 5` or `--hold 05`.
 - What cut a drawing short is reported last, after the changes to its last row.
-- Input that ends before its first whole row is reported as stopping before its bottom edge, with
-  status 1, even at a terminal.
+- Input that ends before its first whole row, or with all of them taken back, is reported as
+  stopping before its bottom edge, with status 1, even at a terminal.
 - A read error names the line that was to be read, and no part of that line is used. A line that's
   too long to read into memory counts as a read error.
 - The example caller stops with status 1 at a row that it can't print. If it can't write the list of
