@@ -81,15 +81,54 @@ pub fn mend_between(
     prove mending.is_next_in_drawing(whole.rows, old regions, cleared(drawn), is_last)
   }
 
-  if not is_last { open_doors(edit regions, above, edit row, below, is_ended) }
+  if not is_last {
+    order = mending.scattered_spots(row.width(), regions.row)
+    open_doors(edit regions, above, edit row, order, below, is_ended)
+  }
+
   proof doors_add_up(drawn.sides, mended.sides, row.sides)
   proof doors_add_up(drawn.floors, mended.floors, row.floors)
   proof the_rest_needs_no_more(above, drawn, row, below, regions.width(), is_ended)
   row
 }
 
-// Opens each plain wall whose two sides can't otherwise meet without opening a favorite.
-fn open_doors(edit regions: Regions, above: Rows, edit row: Row, below: [Row], is_ended: Bool) {
+// Whether each wall that was opened in a printed row is still needed, if only these rows have been
+// drawn below it, and anything may follow. `regions` is as it was before the row was mended.
+pub fn needs_its_openings(
+  take regions: Regions,
+  above: Rows,
+  drawn: Row,
+  printed: Row,
+  below: [Row],
+) -> Bool {
+  if printed == drawn { return true }
+
+  // Here a plain wall below is in the way too, since opening it would be one more change.
+  var row = mending.mend(edit regions, drawn, seed: regions.row, is_last: false)
+  gaps = walls.spots(row.width()).filter(spot => printed.at(spot) == :open)
+  open_doors(edit regions, above, edit row, gaps, below.map(hardened), is_ended: false)
+  row == printed
+}
+
+// The row with a favorite for each of its walls.
+fn hardened(row: Row) -> Row {
+  Row { sides: row.sides.map(as_favorite), floors: row.floors.map(as_favorite) }
+}
+
+fn as_favorite(wall: Wall) -> Wall {
+  if wall == :open { :open } else { :favorite }
+}
+
+// Opens each plain wall in `order` whose two sides can't otherwise meet without opening a favorite.
+fn open_doors(
+  edit regions: Regions,
+  above: Rows,
+  edit row: Row,
+  order: [Spot],
+  below: [Row],
+  is_ended: Bool,
+) {
+  proved require every spot in order { fits(spot, row.width()) }
   proved require knows(regions, above, row) and is_rectangle(below, row.width())
   proved require every column in 0..row.width() { regions.has_gap(row.floors, column) }
   proved require not (is_ended and below.is_empty())
@@ -103,7 +142,9 @@ fn open_doors(edit regions: Regions, above: Rows, edit row: Row, below: [Row], i
     ahead.nothing_beats_the_best_case(rest.rows, below, regions.width(), is_ended)
   }
 
-  claim only_favorites_divide(above, row, best_case(below, regions.width(), is_ended))
+  claim if walls.lists_every_spot(order, row.width()) {
+    only_favorites_divide(above, row, best_case(below, regions.width(), is_ended))
+  }
 
   // Every region has a way down by now, so the cell under its exit can stand for it.
   exits = regions.exits(row.floors)
@@ -117,7 +158,6 @@ fn open_doors(edit regions: Regions, above: Rows, edit row: Row, below: [Row], i
   }
 
   proof links_stand_for_the_rows_above(outlook, regions, above, row, exits, view)
-  order = mending.scattered_spots(row.width(), regions.row)
   for at, spot in order {
     invariant every done in 0..at {
       if row.at(order[done]) == :plain { is_bypassed(above, row, view, order[done]) }

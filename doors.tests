@@ -39,3 +39,28 @@ test "a passage that was closed isn't opened again as a door" {
   expect mend_between(edit regions, proof_only([first]), row("./.."), [row("*/**")], is_ended: true)
     == row("#/..")
 }
+
+// Whether the first row of a maze still needs what was opened in it, with just these rows below.
+fn is_needed(drawn: Str, printed: Str, below: [Str]) -> Bool {
+  regions = Regions.new(row(drawn).width())
+  needs_its_openings(regions, proof_only([]), row(drawn), row(printed), below.map(it => row(it)))
+}
+
+test "a door is needed while its cup has a bottom, even a plain one" {
+  expect is_needed("../.#.", "../...", [each("**/.*.", "**/.#.", "##/.#.")])
+  expect not is_needed("../.#.", "../...", [each("**/...", "*./.*.")])
+  expect not is_needed("../.#.", "../...", [])
+}
+
+test "two doors aren't both needed if their cups could meet" {
+  expect is_needed("../.##", "../...", ["**/.**"])
+  expect not is_needed("../.##", "../...", ["**/...", "*./.**"])
+}
+
+test "a door is judged alone, though another wall would have done" {
+  expect is_needed("../.##", each("../..#", "../.#."), ["*./.**"])
+}
+
+test "a wall that was opened for a way down is needed whatever is below" {
+  expect is_needed("*/.#", "*/..", [])
+}
