@@ -11,12 +11,15 @@ pub type HoldingMender {
   regions: Regions,
   // The rows that have been accepted and haven't come back yet, from the top down.
   pub readonly held: List<Row> = [],
+  // The last `hold` rows that have come back, which may have had a held row in view.
+  recent: List<Printout> = [],
   pub readonly is_finished: Bool = false,
-  // The rows that have been accepted, and those that were returned. Only the proofs have these.
+  // The rows that have been accepted and not taken back, and those that were returned. Only the
+  // proofs have these.
   pub readonly drawn: ProofOnly<List<Row>> = proof_only([]),
   pub readonly printed: ProofOnly<List<Row>> = proof_only([]),
 }
-  // Every row that was accepted has either come back, mended, or is still held.
+  // Every row of the drawing has either come back, mended, or is still held.
   claim @printed.size <= @drawn.size and @held == @drawn[@printed.size..]
   claim is_mending_of(@printed, @drawn[..@printed.size])
   // The finished maze has exactly one route between any two cells, and its bottom edge is as drawn.
@@ -49,7 +52,7 @@ export fn HoldingMender.new(top: [Wall], hold: Int) -> HoldingMender fails Probl
 }
 
 // Takes a row that isn't known to be the last. Returns the row that's `hold` above it, or nothing
-// if there's none yet.
+// if there's none or it has come back already.
 export fn HoldingMender.push(edit self, sides: [Wall], floors: [Wall]) -> List<MendedRow>
     fails Problem {
   claim never panics except [too_many_rows]
@@ -151,6 +154,7 @@ fn HoldingMender.release(edit self) -> MendedRow {
   }
 
   number = @regions.row
+  before = copy @regions
   drawn = @held.remove(0)
   printed = doors.mend_between(edit @regions, @printed, drawn, @held, @is_finished)
   if @is_finished and @held.is_empty() {
@@ -162,7 +166,10 @@ fn HoldingMender.release(edit self) -> MendedRow {
   }
 
   @printed = proof_only(@printed + [printed])
-  MendedRow.of(@top, number, drawn, printed)
+  mended = MendedRow.of(@top, number, drawn, printed)
+  @recent.push(Printout { regions: before, drawn, printed })
+  if @recent.size > @hold { _ = @recent.remove(0) }
+  mended
 }
 
 pub spec fn HoldingMender.accepts(self, sides: [Wall], floors: [Wall]) -> Bool {

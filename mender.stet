@@ -1,10 +1,11 @@
 // Mends a maze one row at a time, so that it can be printed while it's still being drawn.
 //
 // Start with `Mender.new`, give each row to `push`, and give the last one to `finish`. A
-// `HoldingMender` does the same, but keeps a few rows back to spare more favorites.
+// `HoldingMender` does the same, but keeps a few rows back to spare more favorites, and those can
+// be taken back.
 must only panic explicitly
 
-part holding, proofs/holding, proofs/mender
+part holding, taking_back, proofs/holding, proofs/mender
 
 import ./ahead { favorites_needed, may_follow, pieces_in, pieces_under }
 import ./doors
@@ -31,8 +32,10 @@ pub type Problem =
   | already_finished
   // A hold has to be from 0 to 100 rows.
   | bad_hold
-  // A maze can only be stopped while it holds a row that can become the last.
+  // A maze can only be stopped, or have a row taken back, while it holds one.
   | nothing_held
+  // A wall that has been printed was opened for this row, and might be needless without it.
+  | opened_for_row
 
 // A row that's ready to print. Nothing that's drawn later can change it.
 pub data MendedRow {

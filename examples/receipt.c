@@ -45,7 +45,8 @@ static const char *explain(mender_Problem problem) {
     case mender_Problem_row_does_not_fit: return "this row isn't as wide as the top edge";
     case mender_Problem_already_finished: return "the maze is already finished";
     case mender_Problem_bad_hold: return "a maze can't hold that many rows";
-    case mender_Problem_nothing_held: return "no row is held that could be the last";
+    case mender_Problem_nothing_held: return "no row is held";
+    case mender_Problem_opened_for_row: return "a printed wall was opened for that row";
   }
   abort();
 }

@@ -176,8 +176,9 @@ static void test_a_large_held_maze(size_t width, size_t height, int hold) {
     }
     mender_drop_MendedRowList(&rows);
 
-    // Beside the table of connected columns, there's the list of held rows and two blocks for each.
-    assert(live_blocks <= blocks_at_start + 2 + 2 * hold);
+    // Beside the table of connected columns, there's the list of held rows and two blocks for each,
+    // and the list of as many printed rows and six blocks for each.
+    assert(live_blocks <= blocks_at_start + 3 + 8 * hold);
   }
 
   assert(printed == height && passages == width * height - 1);

@@ -1,4 +1,4 @@
-// When held rows come back, what they're spared, and what's refused.
+// When held rows come back, what they're spared, what can be taken back, and what's refused.
 import ../mender { HoldingMender, MendedRow }
 import ../sketch { line, row }
 import ../walls { Change, Place, Row, Spot, Wall }
@@ -112,4 +112,90 @@ test "a hold of 0 has no row to stop at" {
   first = push(edit mender, small_maze[0])
   expect mender.stop() fails :nothing_held
   expect (first + finish(edit mender, small_maze[1])).map(mended => mended.walls) == small_maze
+}
+
+// A maze that winds from side to side, and a row that's drawn by mistake.
+const winding: List<Row> = [row("./#."), row("./.#"), row("./#."), row("./.#")]
+const mistake = row("#/##")
+
+// Gives two rows of `winding` and then the mistake, which returns the first.
+fn make_a_mistake(edit mender: HoldingMender) -> List<MendedRow> {
+  expect push(edit mender, winding[0]).is_empty() and push(edit mender, winding[1]).is_empty()
+  push(edit mender, mistake)
+}
+
+fn expect_winding(calls: [List<MendedRow>]) {
+  expect calls.flat_map(rows => rows.map(mended => mended.walls)) == winding
+  expect changes(calls).is_empty()
+}
+
+test "the next row takes the place of one that's taken back" {
+  var mender = start(winding, hold: 2)
+  first = make_a_mistake(edit mender)
+  mender.take_back()
+  calls = [first, push(edit mender, winding[2]), finish(edit mender, winding[3])]
+  expect numbers(calls) == [[0], [], [1, 2, 3]]
+  expect_winding(calls)
+}
+
+test "every held row can be taken back, and the hold then fills up again" {
+  var mender = start(winding, hold: 2)
+  first = make_a_mistake(edit mender)
+  mender.take_back()
+  mender.take_back()
+  expect mender.take_back() fails :nothing_held
+  expect mender.stop() fails :nothing_held
+  calls = [first] + winding[1..].map(drawn => push(edit mender, drawn)) + [mender.stop()]
+  expect numbers(calls) == [[0], [], [], [1], [2, 3]]
+  expect_winding(calls)
+}
+
+test "a stop after a take-back makes the row before it the last" {
+  var mender = start(winding, hold: 2)
+  first = make_a_mistake(edit mender)
+  mender.take_back()
+  rest = mender.stop()
+  expect numbers([first, rest]) == [[0], [1]]
+  expect first[0].text + rest[0].text == "+  +--+\n|     |\n+--+  +\n|     |\n+  +--+\n"
+  expect mender.take_back() fails :already_finished
+}
+
+test "favorites that are taken back before anything prints cost nothing" {
+  var mender = start(deep_cup, hold: 100)
+  for drawn in deep_cup[..3] + [row("**/***")] { expect push(edit mender, drawn).is_empty() }
+  mender.take_back()
+  expect changes([finish(edit mender, deep_cup[3])]) == [(0, opening(:floor, 1, :plain))]
+}
+
+test "a take-back with nothing held is refused, and the maze carries on" {
+  (hold, given) = each((2, 0), (0, 1))
+  var mender = start(winding, hold)
+  var calls = winding[..given].map(drawn => push(edit mender, drawn))
+  expect mender.take_back() fails :nothing_held
+  calls += winding[given..3].map(drawn => push(edit mender, drawn))
+  expect_winding(calls + [finish(edit mender, winding[3])])
+}
+
+// With another row in its place, the cup could be part of a maze that needs no door.
+test "a row can't be taken back once a door has been printed for it" {
+  var mender = start(deep_cup, hold: 2)
+  calls = deep_cup[..3].map(drawn => push(edit mender, drawn))
+  expect mender.take_back() fails :opened_for_row
+  expect calls + [finish(edit mender, deep_cup[3])] == answers(deep_cup, hold: 2)
+}
+
+test "the rows under a door's cup can be taken back, but not its bottom" {
+  var mender = start(deep_cup, hold: 3)
+  calls = (deep_cup + [deep_cup[0]]).map(drawn => push(edit mender, drawn))
+  expect numbers(calls) == [[], [], [], [0], [1]]
+  mender.take_back()
+  mender.take_back()
+  expect mender.take_back() fails :opened_for_row
+}
+
+test "a row can be taken back if its door is needed without it" {
+  var mender = start(cup, hold: 2)
+  calls = [cup[0], row("**/.#."), row("**/***")].map(drawn => push(edit mender, drawn))
+  mender.take_back()
+  expect changes(calls + [finish(edit mender, row("#./##."))]) == [(0, opening(:floor, 1, :plain))]
 }
