@@ -45,7 +45,7 @@ fn mend_held(drawing: [Row], hold: Int, stops: Bool) -> List<MendedRow> {
 
 // With every ordinary wall out of the way, each piece that's still cut off costs a favorite. If
 // more rows are to come, one that's all open serves as well as any.
-fn favorites_needed(printed: [Row], hand: [Row], is_ended: Bool, width: Size) -> Int {
+pub fn favorites_needed(printed: [Row], hand: [Row], is_ended: Bool, width: Size) -> Int {
   var maze = copy printed
   for drawn in hand {
     walls = walls_of(drawn)
@@ -95,7 +95,7 @@ fn expect_rules_kept(drawing: [Row], hold: Int, stops: Bool) {
 }
 
 // A scribble with enough favorites to shut regions in, and enough gaps for those to be tall.
-fn tangle(width: Size, height: Size, seed: Int) -> List<Row> {
+pub fn tangle(width: Size, height: Size, seed: Int) -> List<Row> {
   var dice = random.new(seed)
   bag: [Wall; 5] = [:open, :plain, :favorite, :favorite, Wall.all[dice.below(3)]]
   List.filled_by(height, _ => row_of(width, _ => bag[dice.below(bag.size)]))

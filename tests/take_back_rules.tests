@@ -1,0 +1,156 @@
+// Holds whole mazes to the rules in NOTES.md, when the child keeps changing their mind.
+import random
+import ../mender { HoldingMender, MendedRow }
+import ../walls { Row, Wall }
+import ./held_rules { favorites_needed, tangle }
+import ./model { dig, row_of, scribble, survey }
+import ./rules { expect_mended, favorites_opened }
+
+type Narrow = Int where 1 <= it <= 6
+type ShortHold = Int where 0 <= it <= 6
+
+// A mender, with the drawing that it should have and the rows that have come back.
+type Game {
+  mender: HoldingMender,
+  width: Size,
+  drawing: List<Row> = [],
+  paper: List<MendedRow> = [],
+}
+
+fn Game.new(width: Size, hold: Int) -> Game {
+  Game { mender: HoldingMender.new(List.filled(width, Wall.plain), hold), width }
+}
+
+fn Game.maze(self) -> List<Row> { @paper.map(row => row.walls) }
+
+fn Game.held(self) -> [Row] { @drawing[@paper.size..] }
+
+fn Game.push(edit self, drawn: Row) {
+  @drawing.push(drawn)
+  is_full = @held().size > @mender.hold
+  rows = @mender.push(drawn.sides, drawn.floors)
+  expect rows.size == Int(is_full)
+  @print(rows, is_ended: false)
+}
+
+// Each row has to top a best mending of the rows in hand.
+fn Game.print(edit self, rows: [MendedRow], is_ended: Bool) {
+  for row in rows {
+    expect row.number == @paper.size
+    needed = favorites_needed(@maze(), @held(), is_ended, @width)
+    @paper.push(row)
+    expect needed
+      == favorites_opened(@drawing[row.number], row.walls)
+        + favorites_needed(@maze(), @held(), is_ended, @width)
+  }
+}
+
+// Returns whether the row was taken back. It has to be, unless that could break a rule.
+fn Game.take_back(edit self) -> Bool {
+  if @held().is_empty() {
+    expect @mender.take_back() fails :nothing_held
+  } else if @would_alter_too_much(@drawing[..@drawing.size - 1] + [corridor(@width)]) {
+    expect @mender.take_back() fails :opened_for_row
+  } else {
+    @mender.take_back()
+    _ = @drawing.pop()
+    return true
+  }
+
+  expect @mender.held == @held()
+  false
+}
+
+// No mending of this drawing that begins with the paper alters as few walls as another could.
+fn Game.would_alter_too_much(self, whole: [Row]) -> Bool {
+  altered = @paper.sum(row => row.changes.size)
+  altered + changes_needed(@maze() + whole[@paper.size..]) > changes_needed(whole)
+}
+
+fn Game.finish(edit self, last: Row) {
+  @drawing.push(last)
+  @print(@mender.finish(last.sides, last.floors), is_ended: true)
+  @expect_finished()
+}
+
+fn Game.stop(edit self) {
+  @print(@mender.stop(), is_ended: true)
+  @expect_finished()
+}
+
+fn Game.expect_finished(self) {
+  expect @paper.size == @drawing.size
+  expect_mended(@drawing, @paper)
+}
+
+fn changes_needed(drawing: [Row]) -> Int {
+  found = survey(drawing)
+  found.loops + found.pieces - 1
+}
+
+// The row that joins the most, and the one that joins the least.
+fn corridor(width: Size) -> Row { row_of(width, _ => Wall.open) }
+
+fn barrier(width: Size) -> Row { row_of(width, _ => Wall.favorite) }
+
+test "any run of rows and take-backs keeps the rules, and only a harmful one is refused" (
+  width: Narrow,
+  hold: ShortHold,
+  stops: Bool,
+  seed: Int,
+) {
+  var game = Game.new(width, hold), dice = random.new(seed)
+  for drawn in tangle(width, 20, seed) + scribble(width, 10, seed) {
+    game.push(drawn)
+    if dice.below(3) == 0 {
+      for _ in 0..=dice.below(hold + 1) { _ = game.take_back() }
+    }
+  }
+
+  if stops and not game.held().is_empty() { game.stop() } else { game.finish(corridor(width)) }
+}
+
+test "every drawing of six cells keeps the rules when all that can be is taken back" {
+  hold = each(1, 2)
+  for code in 0..3.pow(9) {
+    var game = Game.new(2, hold)
+    for y in 0..3 {
+      game.push(row_of(2, at => Wall.all[code / 3.pow(3 * y + at) % 3]))
+    }
+
+    while game.take_back() {}
+    game.finish(corridor(2))
+  }
+}
+
+test "a maze is untouched by the mistakes that were taken back" (
+  width: Narrow,
+  hold: ShortHold,
+  seed: Int,
+) {
+  maze = dig(width, 12, seed)
+  var game = Game.new(width, hold)
+  for y, mistake in tangle(width, maze.size - 1, seed) {
+    game.push(maze[y])
+    var sloppy = copy game
+    sloppy.push(if y % 2 == 0 { mistake } else { barrier(width) })
+    if sloppy.take_back() { game = sloppy }
+  }
+
+  game.finish(maze[maze.size - 1])
+  expect game.maze() == maze
+}
+
+test "the longest hold remembers a door that was printed for a row 100 below it" {
+  lid = Row { sides: [:open], floors: [:open, :plain] }
+  middle = Row { sides: [:favorite], floors: [:open, :open] }
+  bottom = Row { sides: [:favorite], floors: [:open, :favorite] }
+  var game = Game.new(2, 100)
+  for drawn in [lid] + List.filled(99, middle) + [bottom] + List.filled(99, lid) {
+    game.push(drawn)
+  }
+
+  while game.take_back() {}
+  expect game.held() == [bottom]
+  game.stop()
+}
