@@ -38,6 +38,42 @@ export fn HoldingMender.take_back(edit self) fails Problem {
   @drawn = proof_only(@drawn[..@drawn.size - 1])
 }
 
+// Whether the newest row can be taken back as if it had never been given. That's so if the rows
+// that had it in view would have printed the same without it, however the maze goes on or ends.
+export fn HoldingMender.can_take_back_without_trace(self) -> Bool {
+  claim never panics
+  claim terminates
+  claim if result { not @is_finished and not @held.is_empty() }
+
+  if @is_finished or @held.is_empty() { return false }
+
+  // No rows to come could join more than an open end does, or less than a row of favorites.
+  rows = @rows_above_newest()
+  walled = rows + [wall_of_favorites(@regions.width())]
+  for at in @first_to_see_newest()..@recent.size {
+    is_settled = @reprints(at, rows[at + 1..], is_ended: false)
+      and @reprints(at, walled[at + 1..], is_ended: false)
+      and @reprints(at, rows[at + 1..], is_ended: true)
+    if not is_settled { return false }
+  }
+
+  true
+}
+
+// Whether this recent row would print the same with these rows in view.
+fn HoldingMender.reprints(self, at: Size, below: [Row], is_ended: Bool) -> Bool {
+  proved require not @is_finished and at < @recent.size and is_rectangle(below, @top.size)
+
+  printout = @recent[at]
+  var before = copy printout.regions
+  doors.mend_between(edit before, @printed_above(at), printout.drawn, below, is_ended)
+    == printout.printed
+}
+
+fn wall_of_favorites(width: Width) -> Row {
+  Row { sides: List.filled(width - 1, Wall.favorite), floors: List.filled(width, Wall.favorite) }
+}
+
 // The recent rows and then the held ones, as they were drawn, without the newest.
 fn HoldingMender.rows_above_newest(self) -> List<Row> {
   proved require not @held.is_empty()

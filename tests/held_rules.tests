@@ -39,7 +39,7 @@ fn play(drawing: [Row], hold: Int, stops: Bool) -> List<Returned> {
   returned
 }
 
-fn mend_held(drawing: [Row], hold: Int, stops: Bool) -> List<MendedRow> {
+pub fn mend_held(drawing: [Row], hold: Int, stops: Bool) -> List<MendedRow> {
   play(drawing, hold, stops).map(it => it.row)
 }
 

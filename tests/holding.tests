@@ -199,3 +199,11 @@ test "a row can be taken back if its door is needed without it" {
   mender.take_back()
   expect changes(calls + [finish(edit mender, row("#./##."))]) == [(0, opening(:floor, 1, :plain))]
 }
+
+test "a mistake leaves a trace if it hid a cup's bottom while the lid printed" {
+  (drawing, leaves_no_trace) = each((winding, true), (deep_cup, false))
+  var mender = start(drawing, hold: 2)
+  for drawn in [drawing[0], drawing[1], drawing[1]] { _ = push(edit mender, drawn) }
+  expect mender.can_take_back_without_trace() == leaves_no_trace
+  mender.take_back()
+}

@@ -2,7 +2,7 @@
 import random
 import ../mender { HoldingMender, MendedRow }
 import ../walls { Row, Wall }
-import ./held_rules { favorites_needed, tangle }
+import ./held_rules { favorites_needed, mend_held, tangle }
 import ./model { dig, row_of, scribble, survey }
 import ./rules { expect_mended, favorites_opened }
 
@@ -153,4 +153,37 @@ test "the longest hold remembers a door that was printed for a row 100 below it"
   while game.take_back() {}
   expect game.held() == [bottom]
   game.stop()
+}
+
+// The paper begins as it would if the newest row had never come, and these had come instead.
+fn Game.would_print_the_same(self, rest: [Row]) -> Bool {
+  @paper.is_empty()
+    or mend_held(@drawing[..@drawing.size - 1] + rest, @mender.hold, stops: true)
+      .starts_with(@paper)
+}
+
+test "a take-back leaves no trace just if the paper would be the same whatever came instead" (
+  width: Narrow,
+  hold: ShortHold,
+  seed: Int,
+) {
+  var game = Game.new(width, hold), dice = random.new(seed)
+  for drawn in tangle(width, 10, seed) + scribble(width, 10, seed) {
+    game.push(drawn)
+    for _ in 0..dice.below(3) {
+      leaves_no_trace = not game.held().is_empty()
+        and game.would_print_the_same([])
+        and game.would_print_the_same([corridor(width)])
+        and game.would_print_the_same([barrier(width)])
+      expect game.mender.can_take_back_without_trace() == leaves_no_trace
+      if leaves_no_trace {
+        expect game.would_print_the_same(tangle(width, 3, dice.below(1000)))
+        expect game.take_back()
+      }
+    }
+  }
+
+  game.finish(corridor(width))
+  expect not game.mender.can_take_back_without_trace()
+  expect game.paper == mend_held(game.drawing, hold, stops: false)
 }
