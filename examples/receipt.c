@@ -1,6 +1,7 @@
 // A small caller. Standard input is the drawing screen, standard output is the printer, and the
 // altered walls are listed on standard error. examples/heart.txt shows how to draw. With
-// `--hold N`, each row waits for N more, which spares more favorites.
+// `--hold N`, each row waits for N more, which spares more favorites, and the line `undo` takes
+// the newest back.
 #define _POSIX_C_SOURCE 200809L
 #include <ctype.h>
 #include <inttypes.h>
@@ -21,6 +22,10 @@ typedef struct {
   const char *problem;
   // How many cells wide the top edge is, or 0 until it has been read.
   size_t width;
+  // How many whole rows have been read and not taken back.
+  long whole_rows;
+  // The maze that `undo` takes a row from, or NULL if there's no hold.
+  mender_HoldingMender *holder;
 } Input;
 
 typedef struct {
@@ -140,11 +145,28 @@ static const char *parse_floors(const Input *line, Walls *into) {
   return NULL;
 }
 
+static bool is_undo(const Input *line) {
+  return line->size == 4 && memcmp(line->text, "undo", 4) == 0;
+}
+
+// Returns whether a row was taken back. The paper has to be just what the whole rows alone would
+// give, so a row stays if what has printed might have been different without it.
+static bool undo(Input *input) {
+  if (!mender_HoldingMender_can_take_back_without_trace(input->holder)) return false;
+  mender_NothingOrProblem taken = mender_HoldingMender_take_back(input->holder);
+  if (taken.kind == mender_NothingOrProblem_failed) return false;
+  input->whole_rows--;
+  return true;
+}
+
 // Reads a usable line, or returns false if the drawing ends first. Someone at a terminal can type a
 // line again, so a slip only ends the drawing if it's from a file or a pipe.
-static bool read_walls(Input *input, Parser *parse, Walls *into, bool may_end) {
-  while (read_line(input, may_end)) {
-    const char *slip = parse(input, into);
+static bool read_walls(Input *input, Parser *parse, Walls *into) {
+  bool is_between_rows = parse == parse_sides;
+  while (read_line(input, is_between_rows && input->whole_rows > 0)) {
+    bool asks_to_undo = is_between_rows && input->holder && is_undo(input);
+    if (asks_to_undo && undo(input)) continue;
+    const char *slip = asks_to_undo ? "no row can be taken back" : parse(input, into);
 
     // The mender would refuse this too, but by then the row above would have been pushed.
     bool fits = input->width == 0 || input->size / 3 == input->width;
@@ -160,9 +182,11 @@ static bool read_walls(Input *input, Parser *parse, Walls *into, bool may_end) {
 }
 
 // Reads a whole row, or returns false if the drawing ends first.
-static bool read_row(Input *input, Row *into, bool may_end) {
-  return read_walls(input, parse_sides, &into->sides, may_end) &&
-         read_walls(input, parse_floors, &into->floors, false);
+static bool read_row(Input *input, Row *into) {
+  bool is_whole = read_walls(input, parse_sides, &into->sides) &&
+                  read_walls(input, parse_floors, &into->floors);
+  input->whole_rows += is_whole;
+  return is_whole;
 }
 
 static void print_row(const mender_MendedRow *row) {
@@ -186,13 +210,13 @@ static void print_maze(Input *input, Walls top) {
   mender_MenderOrProblem maze = mender_Mender_new(slice(top));
   if (maze.kind == mender_MenderOrProblem_failed) give_up(input, explain(maze.failed));
   Row held = {0}, next = {0};
-  if (!read_row(input, &held, false)) give_up(input, input->problem);
+  if (!read_row(input, &held)) give_up(input, input->problem);
 
   // A real screen would have a button for "this is the last row". Here each row is held back until
   // we know whether a whole one follows it, since paper can't be taken back.
   bool is_last;
   do {
-    is_last = !read_row(input, &next, true);
+    is_last = !read_row(input, &next);
     mender_MendedRowOrProblem row = is_last
         ? mender_Mender_finish(&maze.ok, slice(held.sides), slice(held.floors))
         : mender_Mender_push(&maze.ok, slice(held.sides), slice(held.floors));
@@ -212,7 +236,7 @@ static void print_maze(Input *input, Walls top) {
 }
 
 static void print_rows(mender_MendedRowListOrProblem rows) {
-  // Every row that fits is accepted, and then there's one to stop at.
+  // Every row that fits is accepted.
   if (rows.kind == mender_MendedRowListOrProblem_failed) abort();
   for (size_t i = 0; i < rows.ok.size; i++) print_row(&rows.ok.data[i]);
   mender_drop_MendedRowList(&rows.ok);
@@ -222,14 +246,17 @@ static void print_rows(mender_MendedRowListOrProblem rows) {
 static void print_held_maze(Input *input, Walls top, int hold) {
   mender_HoldingMenderOrProblem maze = mender_HoldingMender_new(slice(top), hold);
   if (maze.kind == mender_HoldingMenderOrProblem_failed) give_up(input, explain(maze.failed));
+  input->holder = &maze.ok;
   Row row = {0};
-  if (!read_row(input, &row, false)) give_up(input, input->problem);
-
-  do {
+  while (read_row(input, &row)) {
     print_rows(mender_HoldingMender_push(&maze.ok, slice(row.sides), slice(row.floors)));
-  } while (read_row(input, &row, true));
-  print_rows(mender_HoldingMender_stop(&maze.ok));
+  }
 
+  // If no row is held, the paper is blank, or else `undo` saw that it's a finished maze already.
+  mender_MendedRowListOrProblem rest = mender_HoldingMender_stop(&maze.ok);
+  if (rest.kind == mender_MendedRowListOrProblem_ok) print_rows(rest);
+
+  input->holder = NULL;
   mender_drop_HoldingMender(&maze.ok);
   free_row(row);
 }
@@ -250,7 +277,7 @@ int main(int argc, char **argv) {
   int hold = parse_hold(argc, argv);
   Input input = {.is_terminal = isatty(STDIN_FILENO)};
   Walls top = {0};
-  if (!read_walls(&input, parse_floors, &top, false)) give_up(&input, input.problem);
+  if (!read_walls(&input, parse_floors, &top)) give_up(&input, input.problem);
   input.width = top.count;
 
   if (hold == 0) {

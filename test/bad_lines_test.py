@@ -27,16 +27,17 @@ JOINED_ROW, JOINING = "+  +--+\n|  .  |\n+  +  +\n", "row 1: opened the wall rig
 TWO_SLIPS = SPLIT_ROW + "|    |\n|     |\n+--+ +\n+--+  +\n"
 
 
-def run(source):
-    done = subprocess.run(RECEIPT, stdin=source, capture_output=True, text=True, timeout=60)
+def run(source, *arguments):
+    done = subprocess.run(
+        [*RECEIPT, *arguments], stdin=source, capture_output=True, text=True, timeout=60)
     return done.returncode, done.stdout, done.stderr
 
 
-def from_file(drawing):
+def from_file(drawing, *arguments):
     with tempfile.TemporaryFile("w+") as file:
         file.write(drawing)
         file.seek(0)
-        return run(file)
+        return run(file, *arguments)
 
 
 @contextlib.contextmanager
@@ -57,10 +58,10 @@ def open_terminal():
         yield keyboard, terminal
 
 
-def typed(drawing):
+def typed(drawing, *arguments):
     with open_terminal() as (keyboard, terminal):
         keyboard.write((drawing + CTRL_D).encode())
-        return run(terminal)
+        return run(terminal, *arguments)
 
 
 class Examples(unittest.TestCase):
@@ -215,4 +216,5 @@ class AnyInput(unittest.TestCase):
                     self.check(run(source), whole_rows, f"line {len(lines)}: {UNREADABLE}\n", 1)
 
 
-unittest.main(argv=sys.argv[:1])
+if __name__ == "__main__":
+    unittest.main(argv=sys.argv[:1])
