@@ -186,6 +186,37 @@ static void test_a_large_held_maze(size_t width, size_t height, int hold) {
   free(walls);
 }
 
+// Before each new row, takes back all the rows that it can, and gives others in their place.
+static void test_rows_that_are_taken_back_are_freed(size_t width, size_t height, int hold) {
+  mender_Wall *walls = calloc(2 * width, sizeof *walls);
+  assert(walls);
+  mender_HoldingMender maze = start_holding(walls, width, hold);
+  long blocks_at_start = live_blocks;
+  size_t given = 0, printed = 0;
+  for (size_t goal = 1; goal <= height; goal++) {
+    mender_NothingOrProblem taken = mender_HoldingMender_take_back(&maze);
+    for (; taken.kind == mender_NothingOrProblem_ok; given--) {
+      taken = mender_HoldingMender_take_back(&maze);
+    }
+    assert(taken.failed ==
+           (given == printed ? mender_Problem_nothing_held : mender_Problem_opened_for_row));
+    assert(!mender_HoldingMender_can_take_back_without_trace(&maze));
+
+    for (; given < goal; given++) {
+      for (size_t i = 0; i < 2 * width; i++) walls[i] = rand() % 3;
+      mender_MendedRowList rows = all_accepted(
+          mender_HoldingMender_push(&maze, slice(walls, width - 1), slice(walls + width, width)));
+      for (size_t i = 0; i < rows.size; i++) assert(rows.data[i].number == (int64_t)printed++);
+      mender_drop_MendedRowList(&rows);
+    }
+    assert(live_blocks <= blocks_at_start + 3 + 8 * hold);
+  }
+
+  assert(printed == height - hold);
+  mender_drop_HoldingMender(&maze);
+  free(walls);
+}
+
 int main(void) {
   static const mender_Allocator counting = {allocate, allocate_zeros, resize, release};
   mender_use_allocator(&counting);
@@ -203,5 +234,9 @@ int main(void) {
   test_a_large_held_maze(16, 1000000, 2);
   test_a_large_held_maze(16, 10000, 100);
   test_a_large_held_maze(1000000, 4, 100);
+
+  test_rows_that_are_taken_back_are_freed(16, 10000, 3);
+  test_rows_that_are_taken_back_are_freed(16, 110, 100);
+  test_rows_that_are_taken_back_are_freed(100000, 4, 2);
   assert(live_blocks == 0);
 }
