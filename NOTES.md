@@ -37,8 +37,8 @@ longer part of the drawing, nor a whole row.
   wrong with it. A bad width is reported before a bad hold.
 - To keep rules 3 and 5, a take-back is refused just if a wall that has printed as opened could turn
   out to be needless without that row.
-- A row that has printed isn't mended again after a take-back. So it may have a wall opened early for
-  a favorite that's gone, or lack one that would have spared a favorite in the next row given.
+- A row that has printed isn't mended again after a take-back. So it may have a wall opened early
+  for a favorite that's gone, or lack one that would have spared a favorite in the next row given.
 - To keep rules 8 and 9, the example caller also refuses an `undo` just if, without that row, some
   way of going on or ending would have printed the rows so far differently.
 - A byte that isn't a wall is a mistake in the C code, and aborts the program.

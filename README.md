@@ -91,6 +91,36 @@ is two rows deep, so a hold of 2 saves it and a hold of 1 doesn't. 5 is a good s
 - No hold can save a shape with no door, such as the heart above. Leave one plain wall in it.
 - A hold never alters more walls, and never closes other passages. It only changes which are opened.
 
+## Take a row back
+
+With a hold, the line `undo`, where a line of cells is expected, takes back the newest row. The next
+row takes its place. Another `undo` takes back the row before it.
+
+    dist/receipt --hold 2 < examples/undo.txt
+
+```
+as typed     as printed
++  +--+      +  +--+
+|     |      |     |
++--+  +      +--+  +
+|     |      |     |
++  +--+      +  +--+
+|  |  |      |     |
++--+--+      +--+  +
+undo
+|     |
++--+  +
+```
+
+The paper is always just what it would have been if that row had never been drawn. Where that can't
+be promised, `undo` is a slip, reported as "no row can be taken back".
+
+- Until the first row prints, every row can be taken back. A row that has printed never can.
+- After that, a row has to stay if the printed rows might have been different without it. That
+  happens when a shape of favorites runs from the paper down to that row, as the cup does.
+- For the same reason, the only row that's still held nearly always has to stay. So choose a hold
+  that's at least one more than the rows your child may want to take back.
+
 ## Call it from C
 
 A wall is `open`, `plain` or a `favorite`. A row that's n cells wide has n - 1 *sides* between its
@@ -150,7 +180,7 @@ Use each mender from one thread at a time. dist/c/mender.h has the rest.
 A `HoldingMender` takes a hold from 0 to 100, and each of its calls returns a list of rows. `push`
 returns the row that has waited long enough, if there is one, and `finish` returns all that remain.
 If the child just stops, call `stop`. That makes the newest row the last, with its floors as the
-bottom edge, and returns all that remain too.
+bottom edge, and returns all that remain too. `take_back` removes the newest row that's held.
 
 ```c
 #include <stdio.h>
@@ -177,6 +207,11 @@ int main(void) {
   mender_Wall sides[] = {W}, floors[] = {O, O};
   print(mender_HoldingMender_push(&maze.ok, WALLS(sides), WALLS(floors)));
 
+  // The child draws a row by mistake, and takes it back.
+  mender_Wall wrong_floors[] = {F, F};
+  print(mender_HoldingMender_push(&maze.ok, WALLS(sides), WALLS(wrong_floors)));
+  if (mender_HoldingMender_take_back(&maze.ok).kind != mender_NothingOrProblem_ok) return 1;
+
   mender_Wall next_sides[] = {F}, next_floors[] = {W, O};
   print(mender_HoldingMender_push(&maze.ok, WALLS(next_sides), WALLS(next_floors)));
 
@@ -192,9 +227,19 @@ int main(void) {
 +--+  +
 ```
 
-Any other hold is refused as `bad_hold`, and a stop with no row held as `nothing_held`. A hold of 0
-gives a `Mender`'s answers, and so it can't be stopped. You can drop a maze with rows still held.
-Memory and the time for a row grow with the hold times the width, and not with the rows printed.
+Any other hold is refused as `bad_hold`, and a stop or a take-back with no row held as
+`nothing_held`. A hold of 0 gives a `Mender`'s answers, and so it can't be stopped. You can drop a
+maze with rows still held. Memory and the time for a row grow with the hold times the width, and not
+with the rows printed.
+
+- After a take-back, no row comes back until the hold is full again. If you take back every held
+  row, give another before you stop.
+- A take-back is refused as `opened_for_row` if a wall has printed as opened for that row, and might
+  be needless without it. Otherwise even a perfect drawing could end up altered.
+- `take_back` allows more than `undo` does, and the rows that have printed stay as they were mended.
+  To be as strict as `undo`, ask `can_take_back_without_trace` first.
+- Both calls look again at each printed row that had the newest in view. That's one row at first,
+  and one more for each row that's missing from the hold.
 
 ## What's proved
 
@@ -203,7 +248,7 @@ claims are in mender.stet, holding.stet and proved.stet. maze.stet says what a r
 what "fewest" means, and reading.stet how the paper is read.
 
 - The finished maze has exactly one route between any two cells. That's said of the rows just as
-  they were returned, so none ever has to be taken back.
+  they were returned, so none ever has to be printed again.
 - A drawing that's already such a maze comes through untouched, if it's ended at its last row.
 - The mender alters the fewest walls that could make the drawing such a maze, as few as someone who
   saw all of it first.

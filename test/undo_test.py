@@ -1,5 +1,6 @@
 """Gives the example caller the line `undo`. hosts.sh builds it, and passes its path."""
 import functools
+import itertools
 import pathlib
 import random
 import sys
@@ -22,6 +23,14 @@ def inserted(lines, after, drawing=MAZE):
 
 
 class Examples(unittest.TestCase):
+    def test_the_readme_shows_a_row_being_taken_back(self):
+        drawing = pathlib.Path("examples/undo.txt").read_text()
+        code, paper, said = from_file(drawing, *HOLD)
+        self.assertEqual((code, said), (0, ""))
+        columns = itertools.zip_longest(drawing.splitlines(), paper.splitlines(), fillvalue="")
+        shown = "".join((" " * 6).join(lines).rstrip() + "\n" for lines in columns)
+        self.assertIn(f"as printed\n{shown}```", pathlib.Path("README.md").read_text())
+
     def test_a_mistake_is_taken_back(self):
         for undo in "undo\n", " \tundo \r\n", "\nundo\n\n":
             self.assertEqual(from_file(inserted(MISTAKE + undo, 5), *HOLD), (0, MAZE, ""))
