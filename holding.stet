@@ -11,7 +11,7 @@ pub type HoldingMender {
   regions: Regions,
   // The rows that have been accepted and haven't come back yet, from the top down.
   pub readonly held: List<Row> = [],
-  // The last `hold` rows that have come back, which may have had a held row in view.
+  // The rows that have come back and saw a row that hasn't. There are at most `hold` of them.
   recent: List<Printout> = [],
   pub readonly is_finished: Bool = false,
   // The rows that have been accepted and not taken back, and those that were returned. Only the
@@ -167,8 +167,8 @@ fn HoldingMender.release(edit self) -> MendedRow {
 
   @printed = proof_only(@printed + [printed])
   mended = MendedRow.of(@top, number, drawn, printed)
-  @recent.push(Printout { regions: before, drawn, printed })
-  if @recent.size > @hold { _ = @recent.remove(0) }
+  @recent.push(Printout { regions: before, drawn, printed, rows_seen: @held.size })
+  if @recent[0].rows_seen < @recent.size { _ = @recent.remove(0) }
   mended
 }
 

@@ -2,8 +2,9 @@
 // in view, so they have to be looked at again.
 part of mender
 
-// A row that has come back, with the regions as they were before it was mended.
-type Printout { regions: Regions, drawn: Row, printed: Row }
+// A row that has come back, with the regions as they were before it was mended, and how many rows
+// it saw below it.
+type Printout { regions: Regions, drawn: Row, printed: Row, rows_seen: Size }
 
 // Takes back the newest row that's held, so that the next one given takes its place and its number.
 export fn HoldingMender.take_back(edit self) fails Problem {
@@ -27,8 +28,8 @@ export fn HoldingMender.take_back(edit self) fails Problem {
   if @held.is_empty() { fail :nothing_held }
 
   rows = @rows_above_newest()
-  for at in @first_to_see_newest()..@recent.size {
-    Printout { regions, drawn, printed } = @recent[at]
+  for at, Printout { regions, drawn, printed, rows_seen } in @recent {
+    if at + rows_seen < rows.size { continue }
     if not doors.needs_its_openings(regions, @printed_above(at), drawn, printed, rows[at + 1..]) {
       fail :opened_for_row
     }
@@ -50,7 +51,8 @@ export fn HoldingMender.can_take_back_without_trace(self) -> Bool {
   // No rows to come could join more than an open end does, or less than a row of favorites.
   rows = @rows_above_newest()
   walled = rows + [wall_of_favorites(@regions.width())]
-  for at in @first_to_see_newest()..@recent.size {
+  for at, printout in @recent {
+    if at + printout.rows_seen < rows.size { continue }
     is_settled = @reprints(at, rows[at + 1..], is_ended: false)
       and @reprints(at, walled[at + 1..], is_ended: false)
       and @reprints(at, rows[at + 1..], is_ended: true)
@@ -80,9 +82,6 @@ fn HoldingMender.rows_above_newest(self) -> List<Row> {
 
   @recent.map(printout => printout.drawn) + @held[..@held.size - 1]
 }
-
-// Where the recent rows begin that are within `hold` of the newest.
-fn HoldingMender.first_to_see_newest(self) -> Size { max(0, @recent.size + @held.size - 1 - @hold) }
 
 // The rows that were printed before this recent one.
 fn HoldingMender.printed_above(self, at: Size) -> ProofOnly<List<Row>> {
