@@ -3,8 +3,8 @@
 part proofs/doors
 
 import ./ahead {
-  best_case, cleared, favorites_needed, is_within, lowered, may_follow, moved, pieces_in,
-  pieces_under, squashed, stacked,
+  best_case, cleared, favorites_needed, is_within, lowered, may_follow, moved, opens_for_pieces,
+  pieces_in, pieces_under, squashed, stacked,
 }
 import ./fewest { favorites_opened, opened, opened_in_row, passages_of }
 import ./maze {
@@ -101,17 +101,45 @@ pub fn needs_its_openings(
   printed: Row,
   below: [Row],
 ) -> Bool {
-  if printed == drawn { return true }
+  spec width = drawn.width()
+  proved require regions.width() == width and printed.width() == width and remembers(regions, above)
+  proved require is_rectangle(above, width) and is_rectangle(below, width)
+  claim if result { opens_for_pieces(above, drawn, printed, below) }
+  claim if printed == drawn { result }
+
+  if printed == drawn {
+    proof an_unaltered_row_opens_nothing(above, drawn, below)
+    return true
+  }
 
   // Here a plain wall below is in the way too, since opening it would be one more change.
   var row = mending.mend(edit regions, drawn, seed: regions.row, is_last: false)
-  gaps = walls.spots(row.width()).filter(spot => printed.at(spot) == :open)
-  open_doors(edit regions, above, edit row, gaps, below.map(hardened), is_ended: false)
+  spec mended = row
+  prove every rest: Drawing {
+    if may_follow(rest.rows, below, width, is_ended: false) {
+      opened_in_row(drawn, row) + pieces_under(above, row, rest.rows)
+        <= pieces_in(above, [drawn] + rest.rows, width)
+    }
+  } by {
+    spec whole = Drawing { rows: above + [drawn] + rest.rows }
+    the_row_is_next(old regions, above, drawn, rest.rows)
+    prove mending.is_next_in_drawing(whole.rows, old regions, drawn, is_last: false)
+    mending_makes_no_pieces(regions, above, drawn, row, rest.rows)
+  }
+
+  openings = walls.spots(row.width()).filter(spot => printed.at(spot) == :open)
+  hard = below.map(hardened)
+  open_doors(edit regions, above, edit row, openings, hard, is_ended: false)
+  proof hardening_keeps_the_gaps(below, hard, regions.width())
+  proof doors_add_up(drawn.sides, mended.sides, row.sides)
+  proof doors_add_up(drawn.floors, mended.floors, row.floors)
   row == printed
 }
 
 // The row with a favorite for each of its walls.
 fn hardened(row: Row) -> Row {
+  claim is_hardened(result, row)
+
   Row { sides: row.sides.map(as_favorite), floors: row.floors.map(as_favorite) }
 }
 
@@ -142,6 +170,7 @@ fn open_doors(
     ahead.nothing_beats_the_best_case(rest.rows, below, regions.width(), is_ended)
   }
 
+  claim opens_only_doors(above, old row, row, best_case(below, regions.width(), is_ended))
   claim if walls.lists_every_spot(order, row.width()) {
     only_favorites_divide(above, row, best_case(below, regions.width(), is_ended))
   }

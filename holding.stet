@@ -35,6 +35,8 @@ pub type HoldingMender {
   claim if not @is_all_printed() {
     has_only_joined_pieces(@drawn, @printed, @top.size, @is_finished)
   }
+  claim if not @is_finished { recalls(@recent, @drawn, @printed, @top.size) }
+  claim if not @is_finished { rests_on_rows_seen(@recent, @drawn, @printed) }
 
 // Starts a maze with this top edge, which keeps `hold` rows back. A hold of 0 gives the same
 // answers as a `Mender`.
@@ -135,6 +137,7 @@ fn HoldingMender.accept(edit self, sides: [Wall], floors: [Wall]) fails Problem 
   if floors.size != @top.size or sides.size + 1 != floors.size { fail :row_does_not_fit }
 
   row = Row { sides: copy sides, floors: copy floors }
+  proof a_new_row_changes_nothing(@recent, @drawn, @printed, row)
   @drawn = proof_only(@drawn + [row])
   @held.push(row)
 }
@@ -167,8 +170,14 @@ fn HoldingMender.release(edit self) -> MendedRow {
 
   @printed = proof_only(@printed + [printed])
   mended = MendedRow.of(@top, number, drawn, printed)
-  @recent.push(Printout { regions: before, drawn, printed, rows_seen: @held.size })
+  printout = Printout { regions: before, drawn, printed, rows_seen: @held.size }
+  spec latest = printout
+  @recent.push(printout)
   if @recent[0].rows_seen < @recent.size { _ = @recent.remove(0) }
+  if not @is_finished {
+    proof one_more_printout(old @recent, @recent, @drawn, old @printed, latest, @top.size)
+  }
+
   mended
 }
 

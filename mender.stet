@@ -5,9 +5,9 @@
 // be taken back.
 must only panic explicitly
 
-part holding, taking_back, proofs/holding, proofs/mender
+part holding, taking_back, proofs/holding, proofs/mender, proofs/taking_back
 
-import ./ahead { favorites_needed, may_follow, pieces_in, pieces_under }
+import ./ahead { favorites_needed, may_follow, opens_for_pieces, pieces_in, pieces_under }
 import ./doors
 import ./fewest {
   alters_fewest, favorites_lost, is_mending_of, loses_fewest, opened_in_row, passages_of,

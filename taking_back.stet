@@ -29,12 +29,20 @@ export fn HoldingMender.take_back(edit self) fails Problem {
 
   rows = @rows_above_newest()
   for at, Printout { regions, drawn, printed, rows_seen } in @recent {
+    invariant every y in 0..@printed.size - @recent.size + at {
+      if reach(@recent, @printed.size, y) >= @drawn.size {
+        rests_on(@drawn, @printed, y, @drawn.size - 1)
+      }
+    }
+
+    prove rows[at + 1..] == @drawn[@printed.size - @recent.size + at + 1..@drawn.size - 1]
     if at + rows_seen < rows.size { continue }
     if not doors.needs_its_openings(regions, @printed_above(at), drawn, printed, rows[at + 1..]) {
       fail :opened_for_row
     }
   }
 
+  proof the_newest_row_can_go(@recent, @drawn, @printed, @top.size)
   _ = @held.pop()
   @drawn = proof_only(@drawn[..@drawn.size - 1])
 }
@@ -78,14 +86,18 @@ fn wall_of_favorites(width: Width) -> Row {
 
 // The recent rows and then the held ones, as they were drawn, without the newest.
 fn HoldingMender.rows_above_newest(self) -> List<Row> {
-  proved require not @held.is_empty()
+  proved require not @is_finished and not @held.is_empty()
+  claim result == @drawn[@printed.size - @recent.size..@drawn.size - 1]
+  claim is_rectangle(result, @top.size)
 
   @recent.map(printout => printout.drawn) + @held[..@held.size - 1]
 }
 
 // The rows that were printed before this recent one.
 fn HoldingMender.printed_above(self, at: Size) -> ProofOnly<List<Row>> {
-  proved require at < @recent.size
+  proved require not @is_finished and at < @recent.size
+  claim result == @printed[..@printed.size - @recent.size + at]
+  claim is_rectangle(result, @top.size) and remembers(@recent[at].regions, result)
 
   proof_only(@printed[..@printed.size - @recent.size + at])
 }

@@ -395,3 +395,31 @@ proof fn the_rest_needs_no_more(
     )
   }
 }
+
+proof fn an_unaltered_row_opens_nothing(above: [Row], row: Row, below: [Row]) {
+  claim every rest: Drawing {
+    opened_in_row(row, row) + pieces_under(above, row, rest.rows)
+      <= pieces_in(above, [row] + rest.rows, row.width())
+  } by {
+    prove above + ([row] + rest.rows) == above + [row] + rest.rows
+  }
+}
+
+spec fn is_hardened(hard: Row, row: Row) -> Bool {
+  is_hardened_line(hard.sides, row.sides) and is_hardened_line(hard.floors, row.floors)
+}
+
+spec fn is_hardened_line(hard: [Wall], line: [Wall]) -> Bool {
+  hard.size == line.size and every column, wall in line {
+    if wall == :open { hard[column] == :open }
+  }
+}
+
+proof fn hardening_keeps_the_gaps(below: [Row], hard: [Row], width: regions.Width) {
+  require hard.size == below.size and every y, row in below { is_hardened(hard[y], row) }
+  claim every rest: Drawing {
+    if may_follow(rest.rows, below, width, is_ended: false) {
+      is_within(rest.rows, best_case(hard, width, is_ended: false), width)
+    }
+  }
+}
