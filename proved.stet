@@ -1,7 +1,7 @@
 // The promises about a whole drawing, proved of the same calls that a C program makes. This isn't
 // part of the built library.
 import ./ahead
-import ./fewest { alters_fewest, loses_fewest }
+import ./fewest { alters_fewest, is_mending_of, loses_fewest }
 import ./maze { Drawing, is_perfect, is_rectangle }
 import ./mender { HoldingMender, Mender }
 import ./regions { Width }
@@ -79,6 +79,47 @@ pub fn print_held_drawing(top: [Wall], drawing: [Row], hold: Int, stops: Bool) -
   prove paper == mender.printed and mender.drawn == drawing
   proof fewest.a_maze_needs_no_altering(drawing, paper, top.size)
   paper
+}
+
+// Pushes each of these rows, tries a take-back for each `none`, and finishes with `last`. Returns
+// the rows that were given and not taken back, and the rows that came back.
+pub fn print_with_take_backs(
+  top: [Wall],
+  steps: [Row?],
+  last: Row,
+  hold: Int,
+) -> (List<Row>, List<Row>) {
+  require 1 <= top.size <= 1 << 32 and 0 <= hold <= 100 and last.width() == top.size
+  proved require every step in steps {
+    if step is some(row) { row.width() == top.size }
+  }
+
+  // Each row that's left comes back once, in order, and no other does.
+  claim succeeds and is_mending_of(result.1, result.0)
+
+  // A row that was taken back does no harm.
+  claim succeeds and is_perfect(result.1) and alters_fewest(result.0, result.1, top.size)
+  claim succeeds and if is_perfect(result.0) { result.1 == result.0 }
+
+  var mender = HoldingMender.new(top, hold), drawing = List<Row>(), paper = List<Row>()
+  for step in steps {
+    invariant mender.top == top and mender.hold == hold and not mender.is_finished
+    invariant mender.drawn == drawing and mender.printed == paper and mender.held.size <= hold
+
+    if step is some(row) {
+      drawing.push(row)
+      paper += mender.push(row.sides, row.floors).map(mended => mended.walls)
+    } else {
+      mender.take_back() catch _ { continue }
+      _ = drawing.pop()
+    }
+  }
+
+  drawing.push(last)
+  paper += mender.finish(last.sides, last.floors).map(mended => mended.walls)
+  prove paper == mender.printed and mender.drawn == drawing
+  proof fewest.a_maze_needs_no_altering(drawing, paper, top.size)
+  (drawing, paper)
 }
 
 // Pushes a row, and returns any that came back. That's the top row of a best mending of the rows
