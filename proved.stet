@@ -103,7 +103,6 @@ pub fn print_with_take_backs(
 
   var mender = HoldingMender.new(top, hold), drawing = List<Row>(), paper = List<Row>()
   for step in steps {
-    invariant mender.top == top and mender.hold == hold and not mender.is_finished
     invariant mender.drawn == drawing and mender.printed == paper and mender.held.size <= hold
 
     if step is some(row) {

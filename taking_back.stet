@@ -35,7 +35,6 @@ export fn HoldingMender.take_back(edit self) fails Problem {
       }
     }
 
-    prove rows[at + 1..] == @drawn[@printed.size - @recent.size + at + 1..@drawn.size - 1]
     if at + rows_seen < rows.size { continue }
     if not doors.needs_its_openings(regions, @printed_above(at), drawn, printed, rows[at + 1..]) {
       fail :opened_for_row

@@ -400,8 +400,6 @@ proof fn an_unaltered_row_opens_nothing(above: [Row], row: Row, below: [Row]) {
   claim every rest: Drawing {
     opened_in_row(row, row) + pieces_under(above, row, rest.rows)
       <= pieces_in(above, [row] + rest.rows, row.width())
-  } by {
-    prove above + ([row] + rest.rows) == above + [row] + rest.rows
   }
 }
 

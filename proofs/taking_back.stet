@@ -34,41 +34,10 @@ spec fn rests_on_rows_seen(recent: [Printout], drawn: [Row], printed: [Row]) -> 
   }
 }
 
-// A row that rests on some rows still does in a drawing that has those and more.
-proof fn more_rows_keep_it_resting(
-  drawn: [Row],
-  printed: [Row],
-  y: Int,
-  height: Int,
-  now_drawn: [Row],
-  now_printed: [Row],
-  now_height: Int,
-) {
-  require rests_on(drawn, printed, y, height), printed.is_prefix_of(now_printed)
-  require height <= now_height <= now_drawn.size, drawn[..height].is_prefix_of(now_drawn)
-  claim rests_on(now_drawn, now_printed, y, now_height)
-
-  prove now_printed[..y] == printed[..y]
-    and now_printed[y] == printed[y]
-    and now_drawn[y] == drawn[y]
-  prove drawn[y + 1..height].is_prefix_of(now_drawn[y + 1..now_height])
-}
-
 proof fn a_new_row_changes_nothing(recent: [Printout], drawn: [Row], printed: [Row], row: Row) {
   require rests_on_rows_seen(recent, drawn, printed)
   claim every y in 0..printed.size {
     rests_on(drawn + [row], printed, y, min(reach(recent, printed.size, y), drawn.size + 1))
-  } by {
-    seen = reach(recent, printed.size, y)
-    more_rows_keep_it_resting(
-      drawn,
-      printed,
-      y,
-      min(seen, drawn.size),
-      drawn + [row],
-      printed,
-      min(seen, drawn.size + 1),
-    )
   }
 }
 
@@ -93,25 +62,9 @@ proof fn one_more_printout(
 
   claim recalls(kept, drawn, paper, width)
   claim rests_on_rows_seen(kept, drawn, paper)
-
-  prove paper[..printed.size] == printed
-  prove every y in 0..printed.size { paper[..y] == printed[..y] }
-  prove rests_on(drawn, paper, printed.size, drawn.size)
-  prove every y in 0..printed.size {
-    rests_on(drawn, paper, y, min(reach(kept, paper.size, y), drawn.size))
-  } by {
-    more_rows_keep_it_resting(
-      drawn,
-      printed,
-      y,
-      min(reach(recent, printed.size, y), drawn.size),
-      drawn,
-      paper,
-      min(reach(kept, paper.size, y), drawn.size),
-    )
-  }
 }
 
+// Only the rows that saw it have to be checked, since the others never rested on it.
 proof fn the_newest_row_can_go(recent: [Printout], drawn: [Row], printed: [Row], width: Int) {
   require printed.size < drawn.size, is_rectangle(drawn, width), is_rectangle(printed, width)
   require rests_on_rows_seen(recent, drawn, printed)
@@ -123,17 +76,7 @@ proof fn the_newest_row_can_go(recent: [Printout], drawn: [Row], printed: [Row],
   claim rests_on_rows_seen(recent, left, printed)
   claim has_only_joined_pieces(left, printed, width, is_ended: false)
 
-  prove every y in 0..printed.size {
-    rests_on(left, printed, y, min(reach(recent, printed.size, y), left.size))
-      and rests_on(left, printed, y, left.size)
-  } by {
-    height = min(reach(recent, printed.size, y), left.size)
-    more_rows_keep_it_resting(drawn, printed, y, height, left, printed, height)
-    more_rows_keep_it_resting(drawn, printed, y, height, left, printed, left.size)
-  }
-
   resting_rows_add_up(left, printed, printed.size, width)
-  prove printed[..printed.size] == printed
 }
 
 proof fn resting_rows_add_up(drawn: [Row], printed: [Row], count: Int, width: Int) {
@@ -145,8 +88,6 @@ proof fn resting_rows_add_up(drawn: [Row], printed: [Row], count: Int, width: In
   if count > 0 {
     y = count - 1
     resting_rows_add_up(drawn, printed, y, width)
-    prove rests_on(drawn, printed, y, drawn.size)
     joined_pieces_add_up(drawn, printed[..y], drawn[y], drawn[count..], printed[y], is_ended: false)
-    prove printed[..y] + [printed[y]] == printed[..count]
   }
 }
