@@ -237,15 +237,15 @@ with the rows printed.
 - A take-back is refused as `opened_for_row` if a wall has printed as opened for that row, and might
   be needless without it. Otherwise even a perfect drawing could end up altered.
 - `take_back` allows more than `undo` does, and the rows that have printed stay as they were mended.
-  To be as strict as `undo`, ask `can_take_back_without_trace` first.
+  To be as strict as `undo`, ask `can_take_back_without_trace` before each one.
 - Both calls look again at each printed row that had the newest in view. That's one row at first,
   and one more for each row that's missing from the hold.
 
 ## What's proved
 
 These hold of the `walls`, `changes` and `text` that come back, for every drawing of any size. The
-claims are in mender.stet, holding.stet and proved.stet. maze.stet says what a route is, fewest.stet
-what "fewest" means, and reading.stet how the paper is read.
+claims are in mender.stet, holding.stet, taking_back.stet and proved.stet. maze.stet says what a
+route is, fewest.stet what "fewest" means, and reading.stet how the paper is read.
 
 - The finished maze has exactly one route between any two cells. That's said of the rows just as
   they were returned, so none ever has to be printed again.
@@ -266,12 +266,17 @@ what "fewest" means, and reading.stet how the paper is read.
 - No call goes on forever, and none crashes, apart from the two checks below.
 
 When rows are held, all of that is proved for every hold and for both ways of ending, apart from the
-line about favorites. So are these:
+line about favorites. It holds whichever rows are taken back, and the drawing is then the rows that
+are left. So do these:
 
-- With a hold of N, a row comes back as soon as N more have been given, and no sooner. The rest come
-  back when the maze is ended, so each accepted row comes back exactly once, in order.
+- With a hold of N, a row comes back as soon as N later rows are held, and no sooner. The rest come
+  back when the maze is ended, so each row of the drawing comes back exactly once, in order.
+- A take-back removes just the newest held row, which never comes back. One that's refused changes
+  nothing.
+- A take-back is refused if the maze is ended or no row is held. Otherwise it's accepted at least
+  while no printed wall has been altered. The other cases are only tested.
 - A row that comes back from `push` is the top row of a best mending of the *rows in hand*, which
-  are that row and the later ones given so far. A best mending opens as few of their favorites as
+  are that row and the later ones then held. A best mending opens as few of their favorites as
   any maze could that begins with the printed rows and goes on below the rows in hand.
 - The rows that come back at the end open as few of their favorites as any maze could that begins
   with the printed rows. So if nothing printed before the end, no mending could lose fewer.
@@ -293,11 +298,16 @@ Stet's own libraries, which are proved separately.
 - That the same passages are closed whatever the hold, and that ties look random with one.
 - That a hold of 0 gives a `Mender`'s answers, as any hold does if there are no favorites.
 - Which `Problem` a refused call gives.
+- That a take-back is only refused as `opened_for_row` if a printed opening could be needless.
+- That `can_take_back_without_trace` is true just if the paper would be the same without that row,
+  so long as no earlier take-back left a trace.
 - The example caller. It's tried with each character of a drawing spoiled in turn, and has to read
   that as a wall or report it. Given random drawings with stray lines, from a file and at a
   terminal, it has to print the finished maze of their whole rows. The same goes for a read error at
   any byte of a drawing. It also has to fail if a full disk cuts any of its output short. All but
   the first of those are tried with `--hold 2` as well, and so is when each row prints.
+- `undo`. Given random drawings with it, the caller has to print just what the rows that are left
+  would give, and refuse it only where some other way of going on would have printed differently.
 - The C interface, including that nothing leaks, even if a maze is dropped with rows held. The
   tests mend a maze that's a million rows long and one that's a million cells wide, with a hold and
   without. Timed by hand, a row of 16 cells took about 3 µs, or 6 µs with a hold of 5 and 30 µs with
