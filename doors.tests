@@ -42,8 +42,10 @@ test "a passage that was closed isn't opened again as a door" {
 
 // Whether the first row of a maze still needs what was opened in it, with just these rows below.
 fn is_needed(drawn: Str, printed: Str, below: [Str]) -> Bool {
-  regions = Regions.new(row(drawn).width())
-  needs_its_openings(regions, proof_only([]), row(drawn), row(printed), below.map(it => row(it)))
+  rows = [row(drawn), row(printed)] + below.map(sketch => row(sketch))
+  width = rows[0].width()
+  if rows.any(other => other.width() != width) { panic("the sketches differ in width") }
+  needs_its_openings(Regions.new(width), proof_only([]), rows[0], rows[1], rows[2..])
 }
 
 test "a door is needed while its cup has a bottom, even a plain one" {
