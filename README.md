@@ -83,7 +83,8 @@ the rest print when the drawing ends. Slips are treated as above. Any other argu
 line and status 2.
 
 **To choose a hold,** count the rows inside your child's tallest shape, from its door down. This cup
-is two rows deep, so a hold of 2 saves it and a hold of 1 doesn't. 5 is a good start.
+is two rows deep, so a hold of 2 saves it and a hold of 1 doesn't. Add one if the shape stands on
+the maze's bottom edge. 5 is a good start.
 
 - The price is the wait, since the paper stays that many rows behind the child.
 - If the surprise can wait until the end, use 100. A maze of up to 100 rows then loses as few
@@ -243,44 +244,52 @@ with the rows printed.
 
 ## What's proved
 
-These hold of the `walls`, `changes` and `text` that come back, for every drawing of any size. The
-claims are in mender.stet, holding.stet, taking_back.stet and proved.stet. maze.stet says what a
-route is, fewest.stet what "fewest" means, and reading.stet how the paper is read.
+These hold of the `walls`, `changes` and `text` that the library returns, for every drawing of any
+size. They hold with any hold or none, whether the maze is ended by `finish` or by `stop`, and
+whichever rows are taken back. The *drawing* is the rows that were accepted and not taken back.
 
 - The finished maze has exactly one route between any two cells. That's said of the rows just as
   they were returned, so none ever has to be printed again.
-- A drawing that's already such a maze comes through untouched, if it's ended at its last row.
+- A drawing that's already such a maze comes through untouched. An extra row that you add to end it
+  counts as part of the drawing.
 - The mender alters the fewest walls that could make the drawing such a maze, as few as someone who
   saw all of it first.
-- With no hold, each row opens the fewest of its favorites that any such maze could, given the rows
-  that have printed. That's not the fewest for the whole drawing. A row that has printed can't help,
-  so a cup of favorites under a printed lid loses one.
 - A wall is only ever opened, or a side closed with a plain wall. A favorite that's left standing
   is still a favorite.
 - Every altered wall is listed once, with what was drawn and what was printed, and no other wall is.
   The sides come first and then the floors, each from left to right.
 - The text shows just the mended walls, each in its place, with a mark at every altered wall and
-  nowhere else. The claims fix each of its characters.
-- The top and bottom edges are left as drawn, and rows are numbered in order from 0.
-- Every row that fits is accepted until the maze is finished, and a refused call changes nothing.
+  nowhere else.
+- The top and bottom edges are left as drawn, so there's only a way in or out if one was drawn.
+- Each row of the drawing comes back exactly once, in order, numbered from 0. With a hold of N, it
+  comes back as soon as N later rows are held, or else when the maze is ended.
+- Every row that fits is accepted until the maze is ended, and a refused call changes nothing.
 - No call goes on forever, and none crashes, apart from the two checks below.
 
-When rows are held, all of that is proved for every hold and for both ways of ending, apart from the
-line about favorites. It holds whichever rows are taken back, and the drawing is then the rows that
-are left. So do these:
+Favorites are spared as well as they can be with the rows that the mender has seen:
 
-- With a hold of N, a row comes back as soon as N later rows are held, and no sooner. The rest come
-  back when the maze is ended, so each row of the drawing comes back exactly once, in order.
-- A take-back removes just the newest held row, which never comes back. One that's refused changes
-  nothing.
-- A take-back is refused if the maze is ended or no row is held. Otherwise it's accepted at least
-  while no printed wall has been altered. The other cases are only tested.
-- A row that comes back from `push` is the top row of a best mending of the *rows in hand*, which
-  are that row and the later ones then held. A best mending opens as few of their favorites as
-  any maze could that begins with the printed rows and goes on below the rows in hand.
-- The rows that come back at the end open as few of their favorites as any maze could that begins
-  with the printed rows. So if nothing printed before the end, no mending could lose fewer.
-- A hold is accepted just if it's from 0 to 100, and a stop just if a row is held.
+- With no hold, each row opens as few of its favorites as any such maze could, given the rows that
+  have printed.
+- With a hold, a row from `push` is mended so that it and the rows then held can lose as few
+  favorites as possible, given the rows that have printed, and supposing that more rows follow.
+- The rows that come back when the maze is ended lose as few favorites as possible, given the rows
+  that have printed. So if nothing printed before the end, no mending could lose fewer.
+
+Otherwise, the whole drawing may lose more favorites than it had to, since a printed row is never
+mended again. A cup of favorites under a printed lid loses one, even if the lid only printed shut
+because of a row that was then taken back.
+
+For a `HoldingMender`'s own calls:
+
+- A hold is accepted just if it's from 0 to 100, and a stop just if a row is held. So if you take
+  back every held row, the maze can't be ended without another.
+- `take_back` removes just the newest held row, which never comes back.
+- `take_back` is refused if the maze is ended or no row is held. Otherwise, it's sure to be accepted
+  while no printed wall has been altered. After that, the rule for refusing it is only tested. The
+  example caller's `undo` is stricter, and can be refused even with no wall altered.
+
+The claims are in mender.stet, holding.stet, taking_back.stet and proved.stet. maze.stet says what a
+route is, fewest.stet what "fewest" means, and reading.stet how the paper is read.
 
 The proofs stop where C begins, so they don't cover the generated binding or the example caller.
 Nor do they cover running out of memory, which aborts the program. They take as given the claims of
