@@ -11,7 +11,6 @@ python3 -B test/bad_lines_test.py dist/receipt
 python3 -B test/bad_lines_test.py dist/receipt --hold 2
 python3 -B test/hold_test.py dist/receipt
 python3 -B test/undo_test.py dist/receipt
-python3 -B test/printer_test.py dist/receipt
 
 compile test/api_test.c dist/api_test
 dist/api_test
@@ -27,3 +26,6 @@ assert shown in open("README.md").read()'
 done
 
 python3 -B test/full_disk_test.py dist/receipt dist/readme1 dist/readme2
+
+cc -Wall -Wextra -Werror -shared -fPIC test/flaky_printer.c -o dist/flaky_printer.so
+python3 -B test/printer_test.py dist/receipt
