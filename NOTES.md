@@ -24,6 +24,7 @@ longer part of the drawing, nor a whole row.
    up holding a finished maze with exactly one route between any two cells.
 9. The example caller's paper and list of changes are just what the top edge and the whole rows
    alone would give. A line that can't be used never alters a wall.
+10. The example caller's status is never 0 unless the printer took every row.
 
 ## Other rules
 - The final row is the child's, and the library adds none of its own.
@@ -59,7 +60,10 @@ longer part of the drawing, nor a whole row.
   stopping before its bottom edge, with status 1, even at a terminal.
 - A read error names the line that was to be read, and no part of that line is used. A line that's
   too long to read into memory counts as a read error.
-- The example caller stops with status 1 at a row that it can't print. If it can't write the list of
-  changes, it prints the rest of the maze, and then exits with 1.
+- At the first row that the printer doesn't take in full, the example caller reports "can't print"
+  and stops with status 1. It prints no later row, and lists no change to that row or a later one.
+  It only waits for a paused port if that's blocking. A row is taken once the port has accepted it.
+- If the example caller can't write the list of changes, it prints the rest of the maze, and then
+  exits with 1.
 - Ctrl-C and a closed pipe kill the example caller with the maze unfinished, in spite of rule 8,
   since a parent must be able to stop the printer.

@@ -195,8 +195,8 @@ static void print(mender_MendedRowListOrProblem rows) {
   if (rows.kind != mender_MendedRowListOrProblem_ok) exit(1);  // rows.failed says why.
   for (size_t i = 0; i < rows.ok.size; i++) {
     fwrite(rows.ok.data[i].text.data, 1, rows.ok.data[i].text.size, stdout);
+    if (fflush(stdout) != 0 || ferror(stdout)) exit(1);
   }
-  if (fflush(stdout) != 0 || ferror(stdout)) exit(1);
   mender_drop_MendedRowList(&rows.ok);  // This drops its rows too.
 }
 
@@ -315,6 +315,8 @@ Stet's own libraries, which are proved separately.
   terminal, it has to print the finished maze of their whole rows. The same goes for a read error at
   any byte of a drawing. It also has to fail if a full disk cuts any of its output short. All but
   the first of those are tried with `--hold 2` as well, and so is when each row prints.
+- A printer that fails. A serial port is paused or unplugged between any two lines of a drawing, and
+  a printer fails once at any byte. The caller has to stop there and say so, unless the port waits.
 - `undo`. Given random drawings with it, the caller has to print just what the rows that are left
   would give, and refuse it only where some other way of going on would have printed differently.
 - The C interface, including that nothing leaks, even if a maze is dropped with rows held. The

@@ -190,7 +190,9 @@ static bool read_row(Input *input, Row *into) {
 }
 
 static void print_row(const mender_MendedRow *row) {
-  if (fwrite(row->text.data, 1, row->text.size, stdout) != row->text.size || fflush(stdout) != 0) {
+  // On a terminal device, fwrite and fflush can both report success for text that was lost.
+  fwrite(row->text.data, 1, row->text.size, stdout);
+  if (fflush(stdout) != 0 || ferror(stdout)) {
     perror("can't print");
     exit(1);
   }
