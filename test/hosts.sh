@@ -11,6 +11,7 @@ python3 -B test/bad_lines_test.py dist/receipt
 python3 -B test/bad_lines_test.py dist/receipt --hold 2
 python3 -B test/hold_test.py dist/receipt
 python3 -B test/undo_test.py dist/receipt
+python3 -B test/hangup_test.py dist/receipt
 
 compile test/api_test.c dist/api_test
 dist/api_test
