@@ -1,6 +1,8 @@
 """Closes the example caller's terminal. hosts.sh builds it, and passes its path."""
 import contextlib
 import fcntl
+import itertools
+import os
 import pathlib
 import signal
 import subprocess
@@ -8,10 +10,12 @@ import sys
 import termios
 import unittest
 
-from bad_lines_test import RECEIPT, from_file, open_terminal
+from bad_lines_test import CTRL_D, RECEIPT, from_file, open_pipe, open_terminal, scribbles, typed
 from devices import wait_until_idle
 
 HEART = pathlib.Path("examples/heart.txt").read_text().splitlines(keepends=True)
+HOLDS = [], ["--hold", "2"], ["--hold", "100"]
+PIPE = subprocess.PIPE
 
 
 @contextlib.contextmanager
@@ -21,7 +25,7 @@ def start_at(terminal, arguments, **streams):
         fcntl.ioctl(terminal, termios.TIOCSCTTY, 0)
         signal.signal(signal.SIGHUP, signal.SIG_DFL)  # Even if the tests run under nohup.
 
-    streams = {"stdin": terminal, "stdout": subprocess.PIPE, "stderr": terminal, **streams}
+    streams = {"stdin": terminal, "stdout": PIPE, "stderr": terminal, **streams}
     with subprocess.Popen(
         [*RECEIPT, *arguments], **streams, text=True, start_new_session=True, preexec_fn=log_in,
     ) as receipt:
@@ -31,11 +35,15 @@ def start_at(terminal, arguments, **streams):
             receipt.kill()
 
 
-def type_and_close(lines, *arguments, **streams):
+def type_and_close(lines, *arguments, is_reading=True, **streams):
+    """A read that's under way as the terminal closes fails, but a later one finds the end."""
     with open_terminal() as (keyboard, terminal), start_at(terminal, arguments, **streams) as receipt:
         keyboard.write("".join(lines).encode())
         wait_until_idle(receipt, terminal)
-        keyboard.close()
+        if not is_reading:
+            receipt.send_signal(signal.SIGSTOP)
+            os.waitpid(receipt.pid, os.WUNTRACED)
+        keyboard.close()  # This also wakes a caller that's stopped.
         paper, said = receipt.communicate(timeout=60)
     return receipt.returncode, paper, said
 
@@ -50,6 +58,41 @@ class Examples(unittest.TestCase):
     def test_half_a_row_is_left_out(self):
         _, paper, _ = from_file("".join(HEART[:7]), "--hold", "5")
         self.assertEqual(type_and_close(HEART[:8], "--hold", "5"), (1, paper, None))
+
+    def test_a_line_that_was_sent_without_its_newline_is_used(self):
+        for is_reading in True, False:
+            self.assertEqual(
+                type_and_close("".join(HEART).rstrip() + CTRL_D, is_reading=is_reading, stderr=PIPE),
+                from_file("".join(HEART)))
+
+
+class AnyTime(unittest.TestCase):
+    def test_closing_the_terminal_ends_any_drawing_as_ctrl_d_does(self):
+        drawings = ["".join(HEART[:count]) for count in range(len(HEART) + 1)] + [*scribbles(30)]
+        for drawing, arguments, is_reading in itertools.product(drawings, HOLDS, [True, False]):
+            with self.subTest(drawing=drawing, arguments=arguments, is_reading=is_reading):
+                self.assertEqual(
+                    type_and_close(drawing, *arguments, is_reading=is_reading, stderr=PIPE),
+                    typed(drawing, *arguments))
+
+    def test_a_drawing_from_a_pipe_goes_on_to_its_end(self):
+        for arguments, count in itertools.product(HOLDS, range(len(HEART) + 1)):
+            with (
+                self.subTest(arguments=arguments, count=count),
+                open_terminal() as (keyboard, terminal),
+                open_pipe() as (drawer, pipe),
+                start_at(terminal, arguments, stdin=pipe) as receipt,
+            ):
+                drawer.write("".join(HEART[:count]).encode())
+                wait_until_idle(receipt, pipe)
+                keyboard.close()
+                drawer.write("".join(HEART[count:]).encode())
+                drawer.close()
+                paper, _ = receipt.communicate(timeout=60)
+
+                # The last row's changes can't be listed.
+                self.assertEqual(
+                    (receipt.returncode, paper), (1, from_file("".join(HEART), *arguments)[1]))
 
 
 unittest.main(argv=sys.argv[:1])
