@@ -21,7 +21,8 @@ longer part of the drawing, nor a whole row.
    lose fewer.
 7. A call that is refused, such as a take-back, changes nothing: we can fix it and carry on.
 8. Whatever the input, if the example caller prints anything and its printer works, the paper ends
-   up holding a finished maze with exactly one route between any two cells.
+   up holding a finished maze with exactly one route between any two cells, unless the caller is
+   killed on purpose.
 9. The example caller's paper and list of changes are just what the top edge and the whole rows
    alone would give. A line that can't be used never alters a wall.
 10. The example caller's status is never 0 unless the printer took every row.
@@ -65,5 +66,7 @@ longer part of the drawing, nor a whole row.
   It only waits for a paused port if that's blocking. A row is taken once the port has accepted it.
 - If the example caller can't write the list of changes, it prints the rest of the maze, and then
   exits with 1.
-- Ctrl-C and a closed pipe kill the example caller with the maze unfinished, in spite of rule 8,
-  since a parent must be able to stop the printer.
+- Closing the terminal ends a typed drawing just as Ctrl-D does, so that alone isn't reported and
+  doesn't make the status 1. A hangup signal by itself does nothing.
+- Ctrl-C and a closed pipe kill the example caller with the maze unfinished, since a parent must be
+  able to stop the printer.

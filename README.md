@@ -45,7 +45,8 @@ row 6: opened the wall right of cell 6
 You can also run `dist/receipt` and type a maze of your own. A *whole row* is a line of cells and
 the line of floors under it, both as wide as the top edge. The maze is made of the whole rows alone.
 Each prints as soon as the next whole row has been read, or when the drawing ends, which makes it
-the last. End the drawing with Ctrl-D, since Ctrl-C leaves the maze unfinished.
+the last. End the drawing with Ctrl-D or by closing the terminal, since Ctrl-C leaves the maze
+unfinished. A drawing from a file or a pipe goes on to its end even if the terminal is closed.
 
 A line that can't be used is reported by its number, and never alters a wall.
 
@@ -317,6 +318,8 @@ Stet's own libraries, which are proved separately.
   the first of those are tried with `--hold 2` as well, and so is when each row prints.
 - A printer that fails. A serial port is paused or unplugged between any two lines of a drawing, and
   a printer fails once at any byte. The caller has to stop there and say so, unless the port waits.
+- Closing the terminal. After any line of a typed drawing, that has to do just what Ctrl-D does, and
+  a drawing from a pipe has to go on.
 - `undo`. Given random drawings with it, the caller has to print just what the rows that are left
   would give, and refuse it only where some other way of going on would have printed differently.
 - The C interface, including that nothing leaks, even if a maze is dropped with rows held. The

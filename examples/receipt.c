@@ -5,6 +5,8 @@
 #define _POSIX_C_SOURCE 200809L
 #include <ctype.h>
 #include <inttypes.h>
+#include <poll.h>
+#include <signal.h>
 #include <stdio.h>
 #include <stdlib.h>
 #include <string.h>
@@ -66,6 +68,11 @@ static _Noreturn void give_up(const Input *input, const char *reason) {
   exit(1);
 }
 
+static bool is_closed_terminal(const Input *input) {
+  struct pollfd terminal = {.fd = STDIN_FILENO, .events = POLLIN};
+  return input->is_terminal && poll(&terminal, 1, 0) == 1 && (terminal.revents & POLLHUP);
+}
+
 // Reads the next line that isn't blank, and returns whether there was one. `may_end` says that the
 // end of the input is no problem here.
 static bool read_line(Input *input, bool may_end) {
@@ -75,7 +82,9 @@ static bool read_line(Input *input, bool may_end) {
   ssize_t size = ungetc(next, stdin) == EOF ? -1 : getline(&input->text, &input->capacity, stdin);
 
   // getline returns the part of a line before an error, and may set no flag if it's out of memory.
-  if (ferror(stdin) || (size < 0 && !feof(stdin))) {
+  bool has_failed = ferror(stdin) || (size < 0 && !feof(stdin));
+  // Closing a terminal makes a read that's under way fail, but that's just the end of the input.
+  if (has_failed && !is_closed_terminal(input)) {
     input->problem = "can't read the drawing";
     return false;
   }
@@ -276,6 +285,9 @@ static int parse_hold(int argc, char **argv) {
 }
 
 int main(int argc, char **argv) {
+  // The maze still has to be finished if the terminal is closed.
+  signal(SIGHUP, SIG_IGN);
+
   int hold = parse_hold(argc, argv);
   Input input = {.is_terminal = isatty(STDIN_FILENO)};
   Walls top = {0};
