@@ -12,6 +12,8 @@ from bad_lines_test import (
 TOP, RIGHT, LEFT = "+  +--+\n", "|     |\n+--+  +\n", "|     |\n+  +--+\n"
 MAZE = TOP + RIGHT + LEFT + RIGHT + LEFT
 MISTAKE = "|  |  |\n+--+--+\n"
+# If the next row isn't known, row 1 might need a door for the favorite in this one.
+FORK = "|  *  |\n+  +  +\n"
 CUP = pathlib.Path("examples/cup.txt").read_text().splitlines(keepends=True)
 HOLD = "--hold", "2"
 REFUSED = "no row can be taken back"
@@ -35,6 +37,16 @@ class Examples(unittest.TestCase):
         for undo in "undo\n", " \tundo \r\n", "\nundo\n\n":
             self.assertEqual(from_file(inserted(MISTAKE + undo, 5), *HOLD), (0, MAZE, ""))
         self.assertEqual(from_file(MAZE + MISTAKE + "undo", *HOLD), (0, MAZE, ""))
+
+    def test_a_mistake_under_a_favorite_is_taken_back(self):
+        self.assertEqual(
+            from_file(TOP + RIGHT + FORK + MISTAKE + "undo\n" + RIGHT, *HOLD),
+            (0, TOP + RIGHT + FORK + RIGHT, ""))
+
+    def test_a_second_undo_leaves_the_row_that_the_paper_still_needs(self):
+        self.assertEqual(
+            typed(TOP + RIGHT + FORK + MISTAKE + "undo\nundo\n" + RIGHT, *HOLD),
+            (0, TOP + RIGHT + FORK + RIGHT, f"line 9: {REFUSED}\n"))
 
     def test_undo_is_a_slip_without_a_hold(self):
         self.assertEqual(
