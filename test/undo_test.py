@@ -1,8 +1,9 @@
-"""Gives the example caller the line `undo`. hosts.sh builds it, and passes its path."""
-import functools
+"""Gives the example caller the line `undo`. hosts.sh builds it and library_shell.c in dist/, and
+passes its path."""
 import itertools
 import pathlib
 import random
+import subprocess
 import sys
 import unittest
 
@@ -89,11 +90,9 @@ class Examples(unittest.TestCase):
             typed(inserted("undo\n", 7, "".join(CUP)), *HOLD),
             (0, paper, f"{door}line 8: {REFUSED}\n"))
 
-    def test_a_row_stays_if_another_might_have_had_a_door_printed(self):
-        drawing = "".join(CUP[:5]) + "|        |\n+--+--+  +\n"
-        _, paper, changes = from_file(drawing, *HOLD)
-        self.assertEqual(
-            from_file(drawing + "undo\n", *HOLD), (1, paper, f"{changes}line 8: {REFUSED}\n"))
+    def test_an_undo_can_cost_a_favorite(self):
+        code, _, said = from_file(inserted("".join(CUP[7:]) + "undo\n", 5, "".join(CUP)), *HOLD)
+        self.assertEqual((code, said), (0, "row 3: opened the favorite wall below cell 2\n"))
 
     def test_a_long_maze_can_have_a_mistake_after_every_row(self):
         rows = [RIGHT, LEFT] * 5000
@@ -112,55 +111,114 @@ def starting(word, said):
     return [line for line in said.splitlines() if line.startswith(word)]
 
 
+def closings(changes):
+    return [change for change in changes if "closed" in change]
+
+
+class Library(subprocess.Popen):
+    """A HoldingMender, with the paper that it has given."""
+
+    def __init__(self, hold, width):
+        super().__init__(
+            ["dist/library_shell", str(hold), str(width)],
+            stdin=subprocess.PIPE, stdout=subprocess.PIPE, text=True)
+        self.paper = ""
+
+    def accepts(self, call):
+        print(call, file=self.stdin, flush=True)
+        for line in self.stdout:
+            if line in ("yes\n", "no\n"):
+                return line == "yes\n"
+            self.paper += line
+        raise EOFError(call)
+
+
 def model(width, hold, steps, is_typed):
-    """What the steps should give, worked out from drawings that have no `undo`. Returns the whole
-    rows, the reports and the status."""
-    top = "+--" * width + "+\n"
+    """What the library makes of the steps. Returns the status, the paper, the reports, the rows
+    that are left, and whether a row that was taken back may have left a trace."""
+    rows, reports, status, number, may_have_trace = [], [], 0, 1, False
+    with Library(hold, width) as library:
+        for step in steps:
+            number += 1 if step == "undo" else 2
+            if step != "undo":
+                assert library.accepts(step)
+                rows.append(row_of(step))
+                continue
 
-    @functools.cache
-    def beginning(drawing, count):
-        return from_file(top + drawing, "--hold", str(hold))[1].splitlines()[1:2 * count + 1]
+            is_only_held_row = len(rows) - library.paper.count("\n") // 2 == 1
+            leaves_trace = not library.accepts("can_take_back_without_trace")
+            if not (is_only_held_row and leaves_trace) and library.accepts("take_back"):
+                rows.pop()
+                may_have_trace |= leaves_trace
+                continue
 
-    endings = ["", row_of(" " * (2 * width - 1)), row_of("*" * (2 * width - 1))]
-    rows, printed, reports, number = [], 0, [], 1
-    for step in steps:
-        number += step.count("\n")
-        if step != "undo\n":
-            rows.append(step)
-            printed = max(printed, len(rows) - hold)
-            continue
-
-        # The row can go if the paper so far is the same whatever comes instead.
-        paper = beginning("".join(rows), printed)
-        if printed < len(rows) and all(
-                beginning("".join(rows[:-1]) + ending, printed) == paper for ending in endings):
-            rows.pop()
-        else:
             reports.append(f"line {number}: {REFUSED}")
             if not is_typed:
-                return rows, reports, 1
-    return (rows, reports, 0) if rows else (rows, reports + [f"line {number + 1}: {STOPS}"], 1)
+                status = 1
+                break
+        library.accepts("stop")
+
+    if not rows and status == 0:
+        reports, status = reports + [f"line {number + 1}: {STOPS}"], 1
+    return status, library.paper, reports, rows, may_have_trace
+
+
+def differences(drawing, paper):
+    """The list of changes that would turn the drawing into the paper."""
+    changes = []
+    for y, (drawn, printed) in enumerate(zip(drawing.splitlines(), paper.splitlines(), strict=True)):
+        where, start = ("right of", 3) if y % 2 else ("below", 1)
+        for cell, x in enumerate(range(start, len(drawn), 3), 1):
+            if drawn[x] != printed[x]:
+                what = {" ": "closed the passage", "*": "opened the favorite wall"}.get(
+                    drawn[x], "opened the wall")
+                changes.append(f"row {(y + 1) // 2}: {what} {where} cell {cell}")
+    return changes
 
 
 class AnyInput(unittest.TestCase):
-    def test_the_paper_is_the_finished_maze_of_the_rows_that_are_left(self):
+    def check(self, width, hold, steps, is_typed):
+        top, arguments = "+--" * width + "+\n", ("--hold", str(hold))
+        lines = "".join("undo\n" if step == "undo" else row_of(step) for step in steps)
+        code, paper, said = (typed if is_typed else from_file)(top + lines, *arguments)
+        *expected, rows, may_have_trace = model(width, hold, steps, is_typed)
+        self.assertEqual([code, paper, starting("line ", said)], expected)
+
+        # The rest doesn't take the library's word. The paper is a finished maze of the rows that are
+        # left, and differs from what they'd give alone only in which walls are opened.
+        left, changes = top + "".join(rows), starting("row ", said)
+        _, their_paper, their_said = from_file(left, *arguments)
+        their_changes = starting("row ", their_said)
+        if rows:
+            self.assertTrue(has_one_route_between_any_two_cells(paper), paper)
+            self.assertEqual(paper.splitlines()[-1], left.splitlines()[-1])
+            self.assertEqual(changes, differences(left, paper))
+        self.assertEqual(len(changes), len(their_changes))
+        self.assertEqual(closings(changes), closings(their_changes))
+        if not may_have_trace:
+            self.assertEqual((paper, changes), (their_paper, their_changes))
+
+    def test_undo_does_what_the_library_does_and_the_maze_is_still_finished(self):
         dice = random.Random(1)
         for _ in range(400):
             width, hold, is_typed = dice.randint(1, 4), dice.randint(1, 4), dice.random() < 0.7
             walls = dice.choice([" |", " |*", " |**", "  |**"])
             count = dice.randint(1, 14)
-            drawn = [row_of(dice.choices(walls, k=2 * width - 1)) for _ in range(count)]
-            steps = drawn[:1] + ["undo\n" if dice.random() < 0.4 else row for row in drawn[1:]]
-            top, arguments = "+--" * width + "+\n", ("--hold", str(hold))
-            with self.subTest(drawing=top + "".join(steps), hold=hold, is_typed=is_typed):
-                give = typed if is_typed else from_file
-                code, paper, said = give(top + "".join(steps), *arguments)
-                rows, reports, status = model(width, hold, steps, is_typed)
-                _, their_paper, their_changes = from_file(top + "".join(rows), *arguments)
-                self.assertEqual((code, paper), (status, their_paper))
-                self.assertEqual(starting("row ", said), starting("row ", their_changes))
-                self.assertEqual(starting("line ", said), reports)
-                self.assertTrue(not rows or has_one_route_between_any_two_cells(paper), paper)
+            drawn = ["".join(dice.choices(walls, k=2 * width - 1)) for _ in range(count)]
+            steps = drawn[:1] + ["undo" if dice.random() < 0.4 else row for row in drawn[1:]]
+            with self.subTest(width=width, hold=hold, steps=steps, is_typed=is_typed):
+                self.check(width, hold, steps, is_typed)
+
+    def test_the_same_goes_for_long_drawings_where_traces_are_common(self):
+        dice = random.Random(1)
+        for _ in range(300):
+            width, hold, steps = dice.randint(2, 6), dice.randint(2, 4), []
+            for _ in range(dice.randint(3, 30)):
+                steps.append("".join(dice.choices(" |**", k=2 * width - 1)))
+                steps += ["undo"] * (dice.randint(1, hold + 1) if dice.random() < 0.2 else 0)
+            steps += ["undo"] * dice.randint(0, hold)
+            with self.subTest(width=width, hold=hold, steps=steps):
+                self.check(width, hold, steps, is_typed=True)
 
 
 unittest.main(argv=sys.argv[:1])
