@@ -1,10 +1,7 @@
 # Notes
 
 ## Open questions
-- May a row that's taken back leave a trace on the example caller's paper? The ticket doesn't name
-  rule 9, so for now it may not, and `undo` is refused wherever it could. With `--hold 1`, that's
-  nearly always once a row has printed. If rule 9 were eased, `undo` would only be refused where the
-  library refuses, and where rule 8 needs the last held row to finish the paper.
+None.
 
 ## What must always hold
 These hold whatever the hold, and however the maze is ended. A row that has been taken back is no
@@ -24,7 +21,9 @@ longer part of the drawing, nor a whole row.
    up holding a finished maze with exactly one route between any two cells, unless the caller is
    killed on purpose.
 9. The example caller's paper and list of changes are just what the top edge and the whole rows
-   alone would give. A line that can't be used never alters a wall.
+   alone would give, except that a row that was taken back may change which walls are opened, even
+   at the cost of a favorite. It never changes how many are altered. A line that can't be used never
+   alters a wall.
 10. The example caller's status is never 0 unless the printer took every row.
 
 ## Other rules
@@ -41,8 +40,9 @@ longer part of the drawing, nor a whole row.
   out to be needless without that row.
 - A row that has printed isn't mended again after a take-back. So it may have a wall opened early
   for a favorite that's gone, or lack one that would have spared a favorite in the next row given.
-- To keep rules 8 and 9, the example caller also refuses an `undo` just if, without that row, some
-  way of going on or ending would have printed the rows so far differently.
+- The example caller's `undo` is the library's take-back, with one exception that keeps rule 8. The
+  only row that's still held also stays if, without it, some way of going on or ending would have
+  printed a row that had it in view differently.
 - A byte that isn't a wall is a mistake in the C code, and aborts the program.
 - A passage that's closed becomes a plain wall. Only sides are ever closed, and of those that make a
   loop, it's the one furthest right. The same passages are closed whatever the hold.

@@ -114,13 +114,18 @@ undo
 +--+  +
 ```
 
-The paper is always just what it would have been if that row had never been drawn. Where that can't
-be promised, `undo` is a slip, reported as "no row can be taken back".
+An `undo` can cost a favorite. The rows that have printed were mended with the old row in view, so
+the paper may have other walls opened than if it had never been drawn, but never more of them. If
+the cup's third row is first drawn wide open, and then taken back, its door has printed shut.
 
-- Until the first row prints, every row can be taken back. A row that has printed never can.
-- After that, a row has to stay if the printed rows might have been different without it. That
-  happens when a shape of favorites runs from the paper down to that row, as the cup does.
-- For the same reason, the only row that's still held nearly always has to stay. So choose a hold
+Until the first row prints, every row can be taken back. `undo` is a slip, reported as "no row can
+be taken back", in just these cases:
+
+- No row is held. A row that has printed can never be taken back.
+- A wall has printed as opened for that row, and might be needless without it. With `--hold 2`, the
+  cup's third row has to stay, since its door has been opened.
+- It's the only row that's still held, and the printed rows might have been different without it.
+  They nearly always might, and the row is kept so that the paper can be finished. So choose a hold
   that's at least one more than the rows your child may want to take back.
 
 ## Call it from C
@@ -238,8 +243,9 @@ with the rows printed.
   row, give another before you stop.
 - A take-back is refused as `opened_for_row` if a wall has printed as opened for that row, and might
   be needless without it. Otherwise even a perfect drawing could end up altered.
-- `take_back` allows more than `undo` does, and the rows that have printed stay as they were mended.
-  To be as strict as `undo`, ask `can_take_back_without_trace` before each one.
+- The rows that have printed stay as they were mended, so a take-back can cost a favorite. To rule
+  that out, ask `can_take_back_without_trace` before each one. `undo` asks it just for the only row
+  that's still held, so that the paper is a finished maze even if no more rows come.
 - Both calls look again at each printed row that had the newest in view. That's one row at first,
   and one more for each row that's missing from the hold.
 
@@ -287,7 +293,7 @@ For a `HoldingMender`'s own calls:
 - `take_back` removes just the newest held row, which never comes back.
 - `take_back` is refused if the maze is ended or no row is held. Otherwise, it's sure to be accepted
   while no printed wall has been altered. After that, the rule for refusing it is only tested. The
-  example caller's `undo` is stricter, and can be refused even with no wall altered.
+  example caller's `undo` can also be refused for the only held row, even with no wall altered.
 
 The claims are in mender.stet, holding.stet, taking_back.stet and proved.stet. maze.stet says what a
 route is, fewest.stet what "fewest" means, and reading.stet how the paper is read.
@@ -320,8 +326,9 @@ Stet's own libraries, which are proved separately.
   a printer fails once at any byte. The caller has to stop there and say so, unless the port waits.
 - Closing the terminal. After any line of a typed drawing, that has to do just what Ctrl-D does, and
   a drawing from a pipe has to go on.
-- `undo`. Given random drawings with it, the caller has to print just what the rows that are left
-  would give, and refuse it only where some other way of going on would have printed differently.
+- `undo`. Given random drawings with it, the caller has to refuse just the rows that it should, and
+  print what the library gives. That has to be a finished maze of the rows that are left, with the
+  same passages closed and as many walls altered as those rows alone would have.
 - The C interface, including that nothing leaks, even if a maze is dropped with rows held. The
   tests mend a maze that's a million rows long and one that's a million cells wide, with a hold and
   without. Timed by hand, a row of 16 cells took about 3 µs, or 6 µs with a hold of 5 and 30 µs with

@@ -28,6 +28,8 @@ typedef struct {
   long whole_rows;
   // The maze that `undo` takes a row from, or NULL if there's no hold.
   mender_HoldingMender *holder;
+  // How many of the whole rows it has given back to print. It holds the rest.
+  long printed_rows;
 } Input;
 
 typedef struct {
@@ -158,10 +160,13 @@ static bool is_undo(const Input *line) {
   return line->size == 4 && memcmp(line->text, "undo", 4) == 0;
 }
 
-// Returns whether a row was taken back. The paper has to be just what the whole rows alone would
-// give, so a row stays if what has printed might have been different without it.
+// Returns whether a row was taken back. The drawing could end right after this, so the only held
+// row has to stay unless the paper is finished without it. That's so if it would leave no trace.
 static bool undo(Input *input) {
-  if (!mender_HoldingMender_can_take_back_without_trace(input->holder)) return false;
+  bool is_only_held_row = input->whole_rows - input->printed_rows == 1;
+  if (is_only_held_row && !mender_HoldingMender_can_take_back_without_trace(input->holder)) {
+    return false;
+  }
   mender_NothingOrProblem taken = mender_HoldingMender_take_back(input->holder);
   if (taken.kind == mender_NothingOrProblem_failed) return false;
   input->whole_rows--;
@@ -246,10 +251,11 @@ static void print_maze(Input *input, Walls top) {
   free_row(next);
 }
 
-static void print_rows(mender_MendedRowListOrProblem rows) {
+static void print_rows(Input *input, mender_MendedRowListOrProblem rows) {
   // Every row that fits is accepted.
   if (rows.kind == mender_MendedRowListOrProblem_failed) abort();
   for (size_t i = 0; i < rows.ok.size; i++) print_row(&rows.ok.data[i]);
+  input->printed_rows += (long)rows.ok.size;
   mender_drop_MendedRowList(&rows.ok);
 }
 
@@ -260,12 +266,12 @@ static void print_held_maze(Input *input, Walls top, int hold) {
   input->holder = &maze.ok;
   Row row = {0};
   while (read_row(input, &row)) {
-    print_rows(mender_HoldingMender_push(&maze.ok, slice(row.sides), slice(row.floors)));
+    print_rows(input, mender_HoldingMender_push(&maze.ok, slice(row.sides), slice(row.floors)));
   }
 
   // If no row is held, the paper is blank, or else `undo` saw that it's a finished maze already.
   mender_MendedRowListOrProblem rest = mender_HoldingMender_stop(&maze.ok);
-  if (rest.kind == mender_MendedRowListOrProblem_ok) print_rows(rest);
+  if (rest.kind == mender_MendedRowListOrProblem_ok) print_rows(input, rest);
 
   input->holder = NULL;
   mender_drop_HoldingMender(&maze.ok);
