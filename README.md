@@ -316,7 +316,8 @@ Stet's own libraries, which are proved separately.
 - Which `Problem` a refused call gives.
 - That a take-back is only refused as `opened_for_row` if a printed opening could be needless.
 - That `can_take_back_without_trace` is true just if the paper would be the same without that row,
-  so long as no earlier take-back left a trace.
+  so long as no earlier take-back left a trace. Even if one did, that when it's true of the only
+  held row, the rows that have printed are a finished maze with the fewest changes.
 - The example caller. It's tried with each character of a drawing spoiled in turn, and has to read
   that as a wall or report it. Given random drawings with stray lines, from a file and at a
   terminal, it has to print the finished maze of their whole rows. The same goes for a read error at

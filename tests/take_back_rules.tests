@@ -187,3 +187,25 @@ test "a take-back leaves no trace just if the paper would be the same whatever c
   expect not game.mender.can_take_back_without_trace()
   expect game.paper == mend_held(game.drawing, hold, stops: false)
 }
+
+// The example caller's `undo` counts on this, since it doesn't make up a row to end the maze with.
+test "whatever traces were left, the paper is finished if the only held row can go without one" (
+  width: Narrow,
+  hold: ShortHold,
+  seed: Int,
+) {
+  var game = Game.new(width, hold), dice = random.new(seed)
+  for drawn in tangle(width, 20, seed) + scribble(width, 20, seed) {
+    game.push(drawn)
+    var ended = copy game
+    while ended.held().size > 1 and ended.take_back() {}
+    if not ended.paper.is_empty() and ended.held().size == 1 {
+      if ended.mender.can_take_back_without_trace() {
+        expect ended.take_back()
+        ended.expect_finished()
+      }
+    }
+
+    if dice.below(3) == 0 { _ = game.take_back() }
+  }
+}
