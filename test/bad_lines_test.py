@@ -89,6 +89,13 @@ class Examples(unittest.TestCase):
             drawer.write(f"{MAZE}by Sam\n".encode())
             self.assertEqual(run(pipe), (1, MAZE, f"line 6: {NOT_CELLS}\n"))
 
+    def test_a_favorite_on_the_left_or_right_edge_is_no_slip(self):
+        above, below = "+--+  +--+\n|        |\n+**+  +**+\n", "|        |\n+--+--+  +\n"
+        self.assertEqual(
+            from_file(above + "*  *  *  *\n+--+  +--+\n" + below),
+            (0, above + "|  *  *  |\n+. +  +. +\n" + below,
+             "row 2: opened the wall below cell 1\nrow 2: opened the wall below cell 3\n"))
+
     def test_half_a_row_is_left_out(self):
         for give in from_file, typed:
             self.assertEqual(
