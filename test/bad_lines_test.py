@@ -133,7 +133,8 @@ def scribbles(count):
     dice = random.Random(1)
 
     def cells(width):
-        return "|  " + "".join(dice.choice("  |*.#") + "  " for _ in range(width - 1)) + "|"
+        left, right = dice.choices("||*", k=2)
+        return "  ".join([left, *dice.choices("  |*.#", k=width - 1), right])
 
     def floors(width):
         marks = ["  ", "--", "**", ". ", "#-"]
@@ -155,14 +156,14 @@ def scribbles(count):
 
 
 def sort_lines(drawing, is_typed):
-    """A plain model. Returns the top edge and the whole rows, a pattern for what's reported, and
-    the status."""
-    cells, floors = r"\|(  [ .|#*-])*  \|", r"\+(([ .]{2}|[|#-]{2}|\*\*)\+)+"
+    """A plain model. Returns the top edge and the whole rows with a `|` for each `*` at their ends,
+    a pattern for what's reported, and the status."""
+    cells, floors = r"[|*](  [ .|#*-])*  [|*]", r"\+(([ .]{2}|[|#-]{2}|\*\*)\+)+"
     lines, used, reports, status = drawing.splitlines(), [], "", 0
     for number, line in enumerate(map(str.strip, lines), 1):
         is_as_wide = not used or len(line) == len(used[0])
         if is_as_wide and re.fullmatch(cells if len(used) % 2 else floors, line):
-            used.append(line)
+            used.append(re.sub(r"^\*|\*$", "|", line))
         elif line and is_typed:
             reports += f"line {number}: (?!{STOPS}).+\n"
         elif line:

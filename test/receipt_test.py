@@ -75,9 +75,12 @@ class Receipt(unittest.TestCase):
                     slipped = line[:x] + slip + line[x + 1:]
                     outcome = run("\n".join(lines[:y] + [slipped] + lines[y + 1:]))
                     is_side = y % 2 == 1 and x in (3, 6)
+                    is_edge = y % 2 == 1 and x in (0, 9)
                     is_floor = y % 2 == 0 and x % 3 != 0
                     with self.subTest(line=y + 1, slipped=slipped):
                         if (is_side or is_floor) and meaning.get(slip) == meaning[drawn]:
+                            self.assertEqual(outcome, unaltered)
+                        elif is_edge and slip == "*":
                             self.assertEqual(outcome, unaltered)
                         elif is_side and slip in meaning:
                             # It's another wall, which is either printed or marked as altered.
