@@ -48,6 +48,9 @@ Each prints as soon as the next whole row has been read, or when the drawing end
 the last. End the drawing with Ctrl-D or by closing the terminal, since Ctrl-C leaves the maze
 unfinished. A drawing from a file or a pipe goes on to its end even if the terminal is closed.
 
+A line of cells has `|` or `*` at each end, so a shape can be drawn against the left or right edge.
+A `*` there prints as `|`, and isn't a change. Any other mark there is a slip.
+
 A line that can't be used is reported by its number, and never alters a wall.
 
 - At a terminal, it's reported at once and ignored, so just type it again. Slips alone don't make

@@ -100,9 +100,14 @@ static bool read_line(Input *input, bool may_end) {
   return true;
 }
 
-// How many cells wide the line is, or 0 if it isn't whole cells with `border` at each end.
-static size_t width_of(const Input *line, char border) {
-  bool has_borders = line->text[0] == border && line->text[line->size - 1] == border;
+static bool is_corner(char mark) { return mark == '+'; }
+
+// The left and right edges are never opened, so a favorite there is just a wall.
+static bool is_edge(char mark) { return mark == '|' || mark == '*'; }
+
+// How many cells wide the line is, or 0 if it isn't whole cells with a border at each end.
+static size_t width_of(const Input *line, bool is_border(char)) {
+  bool has_borders = is_border(line->text[0]) && is_border(line->text[line->size - 1]);
   return has_borders && line->size % 3 == 1 ? line->size / 3 : 0;
 }
 
@@ -128,7 +133,7 @@ static bool resize(Walls *list, size_t count) {
 typedef const char *Parser(const Input *line, Walls *into);
 
 static const char *parse_sides(const Input *line, Walls *into) {
-  size_t width = width_of(line, '|');
+  size_t width = width_of(line, is_edge);
   if (width == 0) return "expected cells, like |  |  |";
   if (!resize(into, width - 1)) return "out of memory";
   for (size_t i = 0; i < width; i++) {
@@ -142,7 +147,7 @@ static const char *parse_sides(const Input *line, Walls *into) {
 }
 
 static const char *parse_floors(const Input *line, Walls *into) {
-  size_t width = width_of(line, '+');
+  size_t width = width_of(line, is_corner);
   if (width == 0) return "expected floors, like +--+  +";
   if (!resize(into, width)) return "out of memory";
   for (size_t i = 0; i < width; i++) {
@@ -150,7 +155,7 @@ static const char *parse_floors(const Input *line, Walls *into) {
     mender_Wall left, right;
     if (!parse_wall(floor[0], &left) || !parse_wall(floor[1], &right)) return not_a_wall;
     if (left != right) return "draw both halves of a floor alike";
-    if (floor[2] != '+') return "put a + at each corner, like +--+  +";
+    if (!is_corner(floor[2])) return "put a + at each corner, like +--+  +";
     into->walls[i] = left;
   }
   return NULL;
