@@ -10,6 +10,7 @@ python3 -B test/receipt_test.py dist/receipt
 python3 -B test/bad_lines_test.py dist/receipt
 python3 -B test/bad_lines_test.py dist/receipt --hold 2
 python3 -B test/hold_test.py dist/receipt
+python3 -B test/advice_test.py dist/receipt
 compile test/library_shell.c dist/library_shell
 python3 -B test/undo_test.py dist/receipt
 python3 -B test/hangup_test.py dist/receipt
