@@ -1,6 +1,7 @@
 """Follows the README's advice on choosing a hold. hosts.sh builds the example caller, and passes
 its path."""
 import pathlib
+import random
 import sys
 import unittest
 
@@ -28,6 +29,38 @@ def advised_hold(rows_inside, last_row, row_under_door):
     return max(1, sum(row >= row_under_door for row in rows_inside) + (last_row in rows_inside))
 
 
+def draw_shape(dice):
+    """A random shape of favorites with one door, and plain walls here and there, inside it and out.
+    Returns the drawing, and what the advice needs to know of it."""
+    width, height = dice.randint(3, 7), dice.randint(3, 7)
+    cells = {(x, y) for x in range(1, width + 1) for y in range(1, height + 1)}
+    pairs = [((x, y), beyond) for x, y in sorted(cells) for beyond in [(x + 1, y), (x, y + 1)]
+             if beyond in cells]
+
+    # It grows a cell at a time, and leaves row 1 outside.
+    inside = {(dice.randint(1, width), dice.randint(2, height))}
+    for _ in range(dice.randint(0, 12)):
+        inside.update(dice.choice([pair for pair in pairs if inside & {*pair} and pair[0][1] > 1]))
+
+    walls = {pair: "*" if len(inside & {*pair}) == 1 else dice.choice("  |") for pair in pairs}
+    door = dice.choice([pair for pair in pairs if walls[pair] == "*"])
+    walls[door] = "|"
+
+    drawing = "+--" * width + "+\n"
+    for y in range(1, height + 1):
+        sides = [walls.get(((x, y), (x + 1, y)), "|") for x in range(width + 1)]
+        floors = [walls.get(((x, y), (x, y + 1)), "|") for x in range(1, width + 1)]
+        drawing += "  ".join(sides) + "\n"
+        drawing += "".join("+" + floor.replace("|", "-") * 2 for floor in floors) + "+\n"
+    return drawing, {y for _, y in inside}, height, door[1][1]
+
+
+def favorites_lost(drawing, hold):
+    code, _, said = from_file(drawing, "--hold", str(hold))
+    assert code == 0, said
+    return said.count("favorite")
+
+
 class Advice(unittest.TestCase):
     def test_the_readme_gives_this_advice(self):
         self.assertIn(ADVICE, " ".join(pathlib.Path("README.md").read_text().split()))
@@ -41,6 +74,14 @@ class Advice(unittest.TestCase):
             "row 5: closed the passage right of cell 4",
         ]))
         self.assertEqual(hold, 3)
+
+    def test_it_does_as_well_for_one_shape_as_holding_the_whole_maze(self):
+        dice = random.Random(1)
+        for _ in range(500):
+            drawing, *facts = draw_shape(dice)
+            with self.subTest(drawing=drawing):
+                self.assertEqual(
+                    favorites_lost(drawing, advised_hold(*facts)), favorites_lost(drawing, 100))
 
 
 unittest.main(argv=sys.argv[:1])
