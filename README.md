@@ -86,13 +86,13 @@ With `--hold N`, for N from 1 to 100, a row prints as soon as N more whole rows 
 the rest print when the drawing ends. Slips are treated as above. Any other arguments get a usage
 line and status 2.
 
-**To choose a hold,** count the rows inside your child's tallest shape, from its door down. This cup
-is two rows deep, so a hold of 2 saves it and a hold of 1 doesn't. Add one if the shape stands on
-the maze's bottom edge. 5 is a good start.
+**To choose a hold,** count all the rows inside your child's tallest shape, and add one if it stands
+on the maze's bottom edge. This cup is two rows deep, so a hold of 2 saves it and a hold of 1
+doesn't. 5 is a good start.
 
 - The price is the wait, since the paper stays that many rows behind the child.
-- If the surprise can wait until the end, use 100. A maze of up to 100 rows then loses as few
-  favorites as it possibly could.
+- This is a rule of thumb. Only holding the whole maze is sure to lose the fewest favorites. So if
+  the surprise can wait until the end, use 100, which holds all of a maze of up to 100 rows.
 - No hold can save a shape with no door, such as the heart above. Leave one plain wall in it.
 - A hold never alters more walls, and never closes other passages. It only changes which are opened.
 
@@ -333,6 +333,8 @@ Stet's own libraries, which are proved separately.
 - `undo`. Given random drawings with it, the caller has to refuse just the rows that it should, and
   print what the library gives. That has to be a finished maze of the rows that are left, with the
   same passages closed and as many walls altered as those rows alone would have.
+- The advice on choosing a hold. For 500 random shapes with one door, each alone in a small maze, it
+  has to lose no more favorites than holding the whole maze does.
 - The C interface, including that nothing leaks, even if a maze is dropped with rows held. The
   tests mend a maze that's a million rows long and one that's a million cells wide, with a hold and
   without. Timed by hand, a row of 16 cells took about 3 µs, or 6 µs with a hold of 5 and 30 µs with

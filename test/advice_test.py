@@ -8,7 +8,9 @@ import unittest
 from bad_lines_test import from_file
 
 # advised_hold has to do what this says.
-ADVICE = "count the rows inside your child's tallest shape, from its door down."
+ADVICE = (
+    "count all the rows inside your child's tallest shape, "
+    "and add one if it stands on the maze's bottom edge.")
 
 ARCH = """\
 +  +--+--+--+--+
@@ -25,13 +27,13 @@ ARCH = """\
 """
 
 
-def advised_hold(rows_inside, last_row, row_under_door):
-    return max(1, sum(row >= row_under_door for row in rows_inside) + (last_row in rows_inside))
+def advised_hold(rows_inside, last_row):
+    return len(rows_inside) + (last_row in rows_inside)
 
 
 def draw_shape(dice):
     """A random shape of favorites with one door, and plain walls here and there, inside it and out.
-    Returns the drawing, and what the advice needs to know of it."""
+    Returns the drawing, and the hold that's advised for it."""
     width, height = dice.randint(3, 7), dice.randint(3, 7)
     cells = {(x, y) for x in range(1, width + 1) for y in range(1, height + 1)}
     pairs = [((x, y), beyond) for x, y in sorted(cells) for beyond in [(x + 1, y), (x, y + 1)]
@@ -52,7 +54,7 @@ def draw_shape(dice):
         floors = [walls.get(((x, y), (x, y + 1)), "|") for x in range(1, width + 1)]
         drawing += "  ".join(sides) + "\n"
         drawing += "".join("+" + floor.replace("|", "-") * 2 for floor in floors) + "+\n"
-    return drawing, {y for _, y in inside}, height, door[1][1]
+    return drawing, advised_hold({y for _, y in inside}, last_row=height)
 
 
 def favorites_lost(drawing, hold):
@@ -66,7 +68,7 @@ class Advice(unittest.TestCase):
         self.assertIn(ADVICE, " ".join(pathlib.Path("README.md").read_text().split()))
 
     def test_it_saves_an_arch_with_a_plain_wall_inside(self):
-        hold = advised_hold({2, 3, 4}, last_row=5, row_under_door=5)
+        hold = advised_hold({2, 3, 4}, last_row=5)
         code, _, said = from_file(ARCH, "--hold", str(hold))
         self.assertEqual((code, said.splitlines()), (0, [
             "row 2: opened the wall right of cell 2",
@@ -78,10 +80,9 @@ class Advice(unittest.TestCase):
     def test_it_does_as_well_for_one_shape_as_holding_the_whole_maze(self):
         dice = random.Random(1)
         for _ in range(500):
-            drawing, *facts = draw_shape(dice)
+            drawing, hold = draw_shape(dice)
             with self.subTest(drawing=drawing):
-                self.assertEqual(
-                    favorites_lost(drawing, advised_hold(*facts)), favorites_lost(drawing, 100))
+                self.assertEqual(favorites_lost(drawing, hold), favorites_lost(drawing, 100))
 
 
 unittest.main(argv=sys.argv[:1])
