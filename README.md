@@ -118,8 +118,9 @@ undo
 ```
 
 An `undo` can cost a favorite. The rows that have printed were mended with the old row in view, so
-the paper may have other walls opened than if it had never been drawn, but never more of them. If
-the cup's third row is first drawn wide open, and then taken back, its door has printed shut.
+the paper may have other walls opened than if it had never been drawn, but never more of them. With
+`--hold 2`, if the cup's third row is first drawn wide open, its door prints shut. Taking that row
+back and closing the cup then costs it a wall.
 
 Until the first row prints, every row can be taken back. `undo` is a slip, reported as "no row can
 be taken back", in just these cases:
@@ -319,8 +320,9 @@ Stet's own libraries, which are proved separately.
 - Which `Problem` a refused call gives.
 - That a take-back is only refused as `opened_for_row` if a printed opening could be needless.
 - That `can_take_back_without_trace` is true just if the paper would be the same without that row,
-  so long as no earlier take-back left a trace. Even if one did, that when it's true of the only
-  held row, the rows that have printed are a finished maze with the fewest changes.
+  so long as no earlier take-back left a trace.
+- That if it's true of the only held row, any rows that have printed are a finished maze with the
+  fewest changes, whatever was taken back before.
 - The example caller. It's tried with each character of a drawing spoiled in turn, and has to read
   that as a wall or report it. Given random drawings with stray lines, from a file and at a
   terminal, it has to print the finished maze of their whole rows. The same goes for a read error at

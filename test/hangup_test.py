@@ -37,7 +37,10 @@ def start_at(terminal, arguments, **streams):
 
 def type_and_close(lines, *arguments, is_reading=True, **streams):
     """A read that's under way as the terminal closes fails, but a later one finds the end."""
-    with open_terminal() as (keyboard, terminal), start_at(terminal, arguments, **streams) as receipt:
+    with (
+        open_terminal() as (keyboard, terminal),
+        start_at(terminal, arguments, **streams) as receipt,
+    ):
         keyboard.write("".join(lines).encode())
         wait_until_idle(receipt, terminal)
         if not is_reading:
@@ -60,10 +63,11 @@ class Examples(unittest.TestCase):
         self.assertEqual(type_and_close(HEART[:8], "--hold", "5"), (1, paper, None))
 
     def test_a_line_that_was_sent_without_its_newline_is_used(self):
+        drawing = "".join(HEART).rstrip()
         for is_reading in True, False:
             self.assertEqual(
-                type_and_close("".join(HEART).rstrip() + CTRL_D, is_reading=is_reading, stderr=PIPE),
-                from_file("".join(HEART)))
+                type_and_close(drawing + CTRL_D, is_reading=is_reading, stderr=PIPE),
+                from_file(drawing))
 
 
 class AnyTime(unittest.TestCase):

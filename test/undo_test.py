@@ -13,7 +13,7 @@ from bad_lines_test import (
 TOP, RIGHT, LEFT = "+  +--+\n", "|     |\n+--+  +\n", "|     |\n+  +--+\n"
 MAZE = TOP + RIGHT + LEFT + RIGHT + LEFT
 MISTAKE = "|  |  |\n+--+--+\n"
-# If the next row isn't known, row 1 might need a door for the favorite in this one.
+# Favorites under this row could shut its left cell in, and then the row above would need a door.
 FORK = "|  *  |\n+  +  +\n"
 CUP = pathlib.Path("examples/cup.txt").read_text().splitlines(keepends=True)
 HOLD = "--hold", "2"
@@ -165,8 +165,8 @@ def model(width, hold, steps, is_typed):
 
 def differences(drawing, paper):
     """The list of changes that would turn the drawing into the paper."""
-    changes = []
-    for y, (drawn, printed) in enumerate(zip(drawing.splitlines(), paper.splitlines(), strict=True)):
+    changes, lines = [], zip(drawing.splitlines(), paper.splitlines(), strict=True)
+    for y, (drawn, printed) in enumerate(lines):
         where, start = ("right of", 3) if y % 2 else ("below", 1)
         for cell, x in enumerate(range(start, len(drawn), 3), 1):
             if drawn[x] != printed[x]:
@@ -184,8 +184,8 @@ class AnyInput(unittest.TestCase):
         *expected, rows, may_have_trace = model(width, hold, steps, is_typed)
         self.assertEqual([code, paper, starting("line ", said)], expected)
 
-        # The rest doesn't take the library's word. The paper is a finished maze of the rows that are
-        # left, and differs from what they'd give alone only in which walls are opened.
+        # The rest doesn't take the library's word. The paper is a finished maze of the rows that
+        # are left, and differs from what they'd give alone only in which walls are opened.
         left, changes = top + "".join(rows), starting("row ", said)
         _, their_paper, their_said = from_file(left, *arguments)
         their_changes = starting("row ", their_said)
