@@ -43,3 +43,10 @@ test "nothing can be added below the last row" {
   expect mender.push([], line("#")) fails :already_finished
   expect mender.finish([], line("#")) fails :already_finished
 }
+
+test "a finished maze is refused as that, even if the row doesn't fit either" {
+  var mender = Mender.new(line("##"))
+  _ = mender.finish(line("."), line("##"))
+  expect mender.push(line(".."), line("###")) fails :already_finished
+  expect mender.finish(line(".."), line("###")) fails :already_finished
+}

@@ -14,6 +14,7 @@ import unittest
 RECEIPT = sys.argv[1:]
 
 MAZE = "+  +--+\n|     |\n+--+  +\n|     |\n+**+**+\n"
+SHORT_MAZE = "+  +--+\n|     |\n+--+  +\n|     |\n+  +--+\n"
 NOT_CELLS = "expected cells, like |  |  |"
 NOT_FLOORS = "expected floors, like +--+  +"
 WRONG_WIDTH = "this row isn't as wide as the top edge"
@@ -105,6 +106,13 @@ class Examples(unittest.TestCase):
         folder = os.open(".", os.O_RDONLY)
         self.addCleanup(os.close, folder)
         self.assertEqual(run(folder), (1, "", f"line 1: {UNREADABLE}\n"))
+
+    def test_a_line_that_is_too_long_for_memory_cannot_be_read(self):
+        done = subprocess.run(
+            RECEIPT, input=SHORT_MAZE + "|" * 200_000_000 + "\n", capture_output=True, text=True,
+            env=os.environ | {"LD_PRELOAD": "dist/scarce_memory.so"}, timeout=60)
+        self.assertEqual(
+            (done.returncode, done.stdout, done.stderr), (1, SHORT_MAZE, f"line 6: {UNREADABLE}\n"))
 
     def test_a_typing_slip_is_reported_and_ignored(self):
         self.assertEqual(

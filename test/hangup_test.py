@@ -10,7 +10,8 @@ import sys
 import termios
 import unittest
 
-from bad_lines_test import CTRL_D, RECEIPT, from_file, open_pipe, open_terminal, scribbles, typed
+from bad_lines_test import (
+    CTRL_D, RECEIPT, SHORT_MAZE, from_file, open_pipe, open_terminal, scribbles, typed)
 from devices import wait_until_idle
 
 HEART = pathlib.Path("examples/heart.txt").read_text().splitlines(keepends=True)
@@ -57,6 +58,25 @@ class Examples(unittest.TestCase):
             with self.subTest(arguments=arguments):
                 _, paper, _ = from_file("".join(HEART), *arguments)
                 self.assertEqual(type_and_close(HEART, *arguments), (1, paper, None))
+
+    def test_closing_the_terminal_is_no_failure_if_no_report_is_lost(self):
+        for arguments in [], ["--hold", "2"]:
+            self.assertEqual(type_and_close(SHORT_MAZE, *arguments), (0, SHORT_MAZE, None))
+
+    def test_a_hangup_signal_alone_does_nothing(self):
+        lines = SHORT_MAZE.splitlines(keepends=True)
+        for arguments in [], ["--hold", "2"]:
+            with (
+                open_terminal() as (keyboard, terminal),
+                start_at(terminal, arguments, stderr=PIPE) as receipt,
+            ):
+                keyboard.write("".join(lines[:3]).encode())
+                wait_until_idle(receipt, terminal)
+                receipt.send_signal(signal.SIGHUP)
+                wait_until_idle(receipt, terminal)
+                keyboard.write(("".join(lines[3:]) + CTRL_D).encode())
+                paper, said = receipt.communicate(timeout=60)
+            self.assertEqual((receipt.returncode, paper, said), (0, SHORT_MAZE, ""))
 
     def test_half_a_row_is_left_out(self):
         _, paper, _ = from_file("".join(HEART[:7]), "--hold", "5")

@@ -6,6 +6,8 @@ import subprocess
 import sys
 import unittest
 
+from bad_lines_test import from_file
+
 RECEIPT = sys.argv.pop(1)
 PIPE = subprocess.PIPE
 
@@ -35,6 +37,28 @@ class Hold(unittest.TestCase):
         shown = "".join((" " * 6).join(lines) + "\n" for lines in zip(*papers))
         self.assertIn(f"--hold 2\n{shown}```", pathlib.Path("README.md").read_text())
         self.assertIn("favorite", run(cup, "--hold", "1")[2])
+
+    def test_ties_are_broken_the_same_way_whatever_the_hold(self):
+        edge = "+--+--+--+\n"
+        solid = edge + ("|  |  |  |\n" + edge) * 3
+        paper = edge + "|  .  .  |\n+--+--+. +\n" * 2 + "|  .  .  |\n" + edge
+        sides = "right of cell 1", "right of cell 2"
+        opened = {1: [*sides, "below cell 3"], 2: [*sides, "below cell 3"], 3: sides}
+        changes = "".join(f"row {y}: opened the wall {at}\n" for y in opened for at in opened[y])
+        for arguments in [], ["--hold", "1"], ["--hold", "100"]:
+            self.assertEqual(from_file(solid, *arguments), (0, paper, changes))
+
+    def test_a_tie_among_favorites_or_doors_is_always_broken_the_same_way(self):
+        wide_cup = (
+            "+  +--+--+--+\n|           |\n+  +--+--+--+\n"
+            "|  *        |\n+  +**+**+**+\n|           |\n+--+--+--+  +\n")
+        for arguments, change in [
+            ([], "row 2: opened the favorite wall below cell 3\n"),
+            (["--hold", "1"], "row 1: opened the wall below cell 3\n"),
+            (["--hold", "100"], "row 1: opened the wall below cell 3\n"),
+        ]:
+            code, _, said = from_file(wide_cup, *arguments)
+            self.assertEqual((code, said), (0, change))
 
     def test_a_caption_is_reported_after_the_held_rows(self):
         self.assertEqual(

@@ -6,6 +6,7 @@ stet build --lib c mender.stet -o dist/c
 compile() { cc -O2 -Wall -Wextra -Werror -iquote dist/c "$1" dist/c/libmender.a -o "$2"; }
 
 compile examples/receipt.c dist/receipt
+cc -Wall -Wextra -Werror -shared -fPIC test/scarce_memory.c -o dist/scarce_memory.so -ldl
 python3 -B test/receipt_test.py dist/receipt
 python3 -B test/bad_lines_test.py dist/receipt
 python3 -B test/bad_lines_test.py dist/receipt --hold 2

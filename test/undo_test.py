@@ -44,6 +44,14 @@ class Examples(unittest.TestCase):
             from_file(TOP + RIGHT + FORK + MISTAKE + "undo\n" + RIGHT, *HOLD),
             (0, TOP + RIGHT + FORK + RIGHT, ""))
 
+    def test_a_maze_can_be_one_cell_wide(self):
+        drawing = "+  +\n|  |\n+**+\n*  *\n+--+\n|  |\n+**+\nundo\n|  |\n+  +\n"
+        for hold in "2", "100":
+            self.assertEqual(from_file(drawing, "--hold", hold), (
+                0, "+  +\n|  |\n+. +\n|  |\n+. +\n|  |\n+  +\n",
+                "row 1: opened the favorite wall below cell 1\n"
+                "row 2: opened the wall below cell 1\n"))
+
     def test_a_second_undo_leaves_the_row_that_the_paper_still_needs(self):
         self.assertEqual(
             typed(TOP + RIGHT + FORK + MISTAKE + "undo\nundo\n" + RIGHT, *HOLD),

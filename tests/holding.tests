@@ -150,6 +150,20 @@ test "every held row can be taken back, and the hold then fills up again" {
   expect_winding(calls)
 }
 
+test "calls that are refused between take-backs change nothing" {
+  var mender = start(winding, hold: 2)
+  expect numbers([make_a_mistake(edit mender)]) == [[0]]
+  mender.take_back()
+  expect push(edit mender, row("../###")) fails :row_does_not_fit
+  expect finish(edit mender, row("../###")) fails :row_does_not_fit
+  mender.take_back()
+  expect mender.take_back() fails :nothing_held
+  expect mender.stop() fails :nothing_held
+  rest = finish(edit mender, winding[1])
+  expect numbers([rest]) == [[1]]
+  expect rest[0].walls == winding[1] and rest[0].changes.is_empty()
+}
+
 test "a stop after a take-back makes the row before it the last" {
   var mender = start(winding, hold: 2)
   first = make_a_mistake(edit mender)
