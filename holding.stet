@@ -59,7 +59,7 @@ export fn HoldingMender.push(edit self, sides: [Wall], floors: [Wall]) -> List<M
     fails Problem {
   claim never panics except [too_many_rows]
   claim terminates
-  claim succeeds == (old self).accepts(sides, floors)
+  claim succeeds == is_acceptable(old @top, old @is_finished, sides, floors)
   claim if fails { identical(self, old self) }
   claim if succeeds {
     @drawn == old @drawn + [Row { sides, floors }] and not @is_finished
@@ -72,7 +72,7 @@ export fn HoldingMender.push(edit self, sides: [Wall], floors: [Wall]) -> List<M
   // proved.stet shows that this makes the row the top of a best mending of the rows in hand.
   claim if succeeds { @has_lost_only_what_was_needed((old @printed).size) }
 
-  @accept(sides, floors)
+  @hold_row(sides, floors)
   if @held.size > @hold { [@release()] } else { [] }
 }
 
@@ -81,7 +81,7 @@ export fn HoldingMender.finish(edit self, sides: [Wall], floors: [Wall]) -> List
     fails Problem {
   claim never panics except [too_many_rows]
   claim terminates
-  claim succeeds == (old self).accepts(sides, floors)
+  claim succeeds == is_acceptable(old @top, old @is_finished, sides, floors)
   claim if fails { identical(self, old self) }
   claim if succeeds { @drawn == old @drawn + [Row { sides, floors }] }
   claim if succeeds { @is_all_printed() and @has_returned(result, old self) }
@@ -90,7 +90,7 @@ export fn HoldingMender.finish(edit self, sides: [Wall], floors: [Wall]) -> List
     loses_fewest(@drawn, @printed, (old @printed).size, @top.size, is_ended: true)
   }
 
-  @accept(sides, floors)
+  @hold_row(sides, floors)
   @stop()
 }
 
@@ -132,11 +132,9 @@ export fn HoldingMender.stop(edit self) -> List<MendedRow> fails Problem {
   mended
 }
 
-fn HoldingMender.accept(edit self, sides: [Wall], floors: [Wall]) fails Problem {
-  if @is_finished { fail :already_finished }
-  if floors.size != @top.size or sides.size + 1 != floors.size { fail :row_does_not_fit }
-
-  row = Row { sides: copy sides, floors: copy floors }
+// Adds a row under those that are held.
+fn HoldingMender.hold_row(edit self, sides: [Wall], floors: [Wall]) fails Problem {
+  row = checked_row(@top, @is_finished, sides, floors)
   proof a_new_row_changes_nothing(@recent, @drawn, @printed, row)
   @drawn = proof_only(@drawn + [row])
   @held.push(row)
@@ -179,10 +177,6 @@ fn HoldingMender.release(edit self) -> MendedRow {
   }
 
   mended
-}
-
-pub spec fn HoldingMender.accepts(self, sides: [Wall], floors: [Wall]) -> Bool {
-  not @is_finished and floors.size == @top.size and sides.size == @top.size - 1
 }
 
 pub spec fn HoldingMender.is_all_printed(self) -> Bool { @is_finished and @held.is_empty() }

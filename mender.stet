@@ -94,7 +94,7 @@ export fn Mender.push(edit self, sides: [Wall], floors: [Wall]) -> MendedRow fai
     @printed == old @printed + [result.walls] and not @is_finished
   }
 
-  claim succeeds == (old self).accepts(sides, floors)
+  claim succeeds == is_acceptable(old @top, old @is_finished, sides, floors)
   claim if fails { identical(self, old self) }
   claim @top == old @top
   claim if succeeds { @drawn == old @drawn + [Row { sides, floors }] }
@@ -122,7 +122,7 @@ export fn Mender.finish(edit self, sides: [Wall], floors: [Wall]) -> MendedRow f
   claim never panics except [too_many_rows]
   claim terminates
   claim if succeeds { @printed == old @printed + [result.walls] and @is_finished }
-  claim succeeds == (old self).accepts(sides, floors)
+  claim succeeds == is_acceptable(old @top, old @is_finished, sides, floors)
   claim if fails { identical(self, old self) }
   claim @top == old @top
   claim if succeeds { @drawn == old @drawn + [Row { sides, floors }] }
@@ -151,7 +151,7 @@ fn Mender.add_row(edit self, sides: [Wall], floors: [Wall], is_last: Bool) -> Me
     @printed == old @printed + [result.walls] and @is_finished == is_last
   }
 
-  claim succeeds == (old self).accepts(sides, floors)
+  claim succeeds == is_acceptable(old @top, old @is_finished, sides, floors)
   claim if fails { identical(self, old self) }
   claim @top == old @top
   claim if succeeds { @drawn == old @drawn + [Row { sides, floors }] }
@@ -171,11 +171,8 @@ fn Mender.add_row(edit self, sides: [Wall], floors: [Wall], is_last: Bool) -> Me
     result.changes.is_empty()
   }
 
-  if @is_finished { fail :already_finished }
-  if floors.size != @top.size or sides.size + 1 != floors.size { fail :row_does_not_fit }
-
+  drawn = checked_row(@top, @is_finished, sides, floors)
   number = @regions.row
-  drawn = Row { sides: copy sides, floors: copy floors }
   spec above = @regions
   printed = mending.mend(edit @regions, drawn, seed: number, is_last: is_last)
   prove every drawing: Drawing {
@@ -202,6 +199,14 @@ fn Mender.add_row(edit self, sides: [Wall], floors: [Wall], is_last: Bool) -> Me
   MendedRow.of(@top, number, drawn, printed)
 }
 
+// Returns a copy of the row that either mender was given, or fails with why it's refused.
+fn checked_row(top: [Wall], is_finished: Bool, sides: [Wall], floors: [Wall]) -> Row fails Problem {
+  if is_finished { fail :already_finished }
+  if floors.size != top.size or sides.size + 1 != floors.size { fail :row_does_not_fit }
+
+  Row { sides: copy sides, floors: copy floors }
+}
+
 fn MendedRow.of(top: [Wall], number: Size, drawn: Row, take printed: Row) -> MendedRow {
   require drawn.width() == printed.width()
   claim result.number == number and result.walls == old printed
@@ -214,8 +219,9 @@ fn MendedRow.of(top: [Wall], number: Size, drawn: Row, take printed: Row) -> Men
   MendedRow { number, changes: walls.changes(drawn, printed), walls: printed, text }
 }
 
-pub spec fn Mender.accepts(self, sides: [Wall], floors: [Wall]) -> Bool {
-  not @is_finished and floors.size == @top.size and sides.size == @top.size - 1
+// What either mender asks of a row.
+pub spec fn is_acceptable(top: [Wall], is_finished: Bool, sides: [Wall], floors: [Wall]) -> Bool {
+  not is_finished and floors.size == top.size and sides.size == top.size - 1
 }
 
 // Some perfect maze begins with the rows that were printed and then this one, and ends there just
