@@ -205,9 +205,3 @@ pub spec fn HoldingMender.has_lost_only_what_was_needed(self, start: Int) -> Boo
         + favorites_needed(@printed, @held, width, @is_finished)
       <= favorites_needed(@printed[..start], @drawn[start..], width, @is_finished)
 }
-
-// The row lists and shows just what was altered in the one that was drawn.
-pub spec fn MendedRow.reports(self, top: [Wall], drawn: Row) -> Bool {
-  lists_changes(@changes, drawn.sides, drawn.floors, @walls)
-    and shows_mended_row(@text.bytes, top, @number, drawn.sides, drawn.floors, @walls)
-}

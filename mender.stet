@@ -90,28 +90,10 @@ export fn Mender.new(top: [Wall]) -> Mender fails Problem {
 export fn Mender.push(edit self, sides: [Wall], floors: [Wall]) -> MendedRow fails Problem {
   claim never panics except [too_many_rows]
   claim terminates
-  claim if succeeds {
-    @printed == old @printed + [result.walls] and not @is_finished
-  }
-
   claim succeeds == is_acceptable(old @top, old @is_finished, sides, floors)
   claim if fails { identical(self, old self) }
-  claim @top == old @top
-  claim if succeeds { @drawn == old @drawn + [Row { sides, floors }] }
-  claim if succeeds { result.number == (old @printed).size }
-  claim if succeeds { only_opens_or_closes(sides, floors, result.walls) }
-  claim if succeeds {
-    spares_favorites(old @printed, sides, floors, is_last: false, printed: result.walls)
-  }
-
-  claim if succeeds { lists_changes(result.changes, sides, floors, result.walls) }
-  claim if succeeds {
-    shows_mended_row(result.text.bytes, @top, result.number, sides, floors, result.walls)
-  }
-
-  claim if succeeds and (old self).continues_a_maze(sides, floors, is_last: false) {
-    result.changes.is_empty()
-  }
+  claim if succeeds { @has_mended(Row { sides, floors }, result, old self) }
+  claim if succeeds { not @is_finished }
 
   @add_row(sides, floors, is_last: false)
 }
@@ -121,55 +103,21 @@ export fn Mender.push(edit self, sides: [Wall], floors: [Wall]) -> MendedRow fai
 export fn Mender.finish(edit self, sides: [Wall], floors: [Wall]) -> MendedRow fails Problem {
   claim never panics except [too_many_rows]
   claim terminates
-  claim if succeeds { @printed == old @printed + [result.walls] and @is_finished }
   claim succeeds == is_acceptable(old @top, old @is_finished, sides, floors)
   claim if fails { identical(self, old self) }
-  claim @top == old @top
-  claim if succeeds { @drawn == old @drawn + [Row { sides, floors }] }
-  claim if succeeds { result.number == (old @printed).size }
-  claim if succeeds { only_opens_or_closes(sides, floors, result.walls) }
-  claim if succeeds {
-    spares_favorites(old @printed, sides, floors, is_last: true, printed: result.walls)
-  }
-
-  claim if succeeds { lists_changes(result.changes, sides, floors, result.walls) }
-  claim if succeeds {
-    shows_mended_row(result.text.bytes, @top, result.number, sides, floors, result.walls)
-  }
-
-  claim if succeeds { result.walls.floors == floors }
-  claim if succeeds and (old self).continues_a_maze(sides, floors, is_last: true) {
-    result.changes.is_empty()
-  }
+  claim if succeeds { @has_mended(Row { sides, floors }, result, old self) }
+  claim if succeeds { @is_finished and result.walls.floors == floors }
 
   @add_row(sides, floors, is_last: true)
 }
 
 fn Mender.add_row(edit self, sides: [Wall], floors: [Wall], is_last: Bool) -> MendedRow
     fails Problem {
-  claim if succeeds {
-    @printed == old @printed + [result.walls] and @is_finished == is_last
-  }
-
   claim succeeds == is_acceptable(old @top, old @is_finished, sides, floors)
   claim if fails { identical(self, old self) }
-  claim @top == old @top
-  claim if succeeds { @drawn == old @drawn + [Row { sides, floors }] }
-  claim if succeeds { result.number == (old @printed).size }
-  claim if succeeds { only_opens_or_closes(sides, floors, result.walls) }
-  claim if succeeds {
-    spares_favorites(old @printed, sides, floors, is_last, result.walls)
-  }
-
-  claim if succeeds { lists_changes(result.changes, sides, floors, result.walls) }
-  claim if succeeds {
-    shows_mended_row(result.text.bytes, @top, result.number, sides, floors, result.walls)
-  }
-
+  claim if succeeds { @has_mended(Row { sides, floors }, result, old self) }
+  claim if succeeds { @is_finished == is_last }
   claim if succeeds and is_last { result.walls.floors == floors }
-  claim if succeeds and (old self).continues_a_maze(sides, floors, is_last) {
-    result.changes.is_empty()
-  }
 
   drawn = checked_row(@top, @is_finished, sides, floors)
   number = @regions.row
@@ -222,6 +170,26 @@ fn MendedRow.of(top: [Wall], number: Size, drawn: Row, take printed: Row) -> Men
 // What either mender asks of a row.
 pub spec fn is_acceptable(top: [Wall], is_finished: Bool, sides: [Wall], floors: [Wall]) -> Bool {
   not is_finished and floors.size == top.size and sides.size == top.size - 1
+}
+
+// What `push` and `finish` both promise of a row that they accept. Whether the maze is now finished
+// says whether that row is the last.
+pub spec fn Mender.has_mended(self, drawn: Row, mended: MendedRow, before: Mender) -> Bool {
+  Row { sides, floors } = drawn
+  @top == before.top
+    and @drawn == before.drawn + [drawn]
+    and @printed == before.printed + [mended.walls]
+    and mended.number == before.printed.size
+    and only_opens_or_closes(sides, floors, mended.walls)
+    and spares_favorites(before.printed, sides, floors, @is_finished, mended.walls)
+    and mended.reports(@top, drawn)
+    and if before.continues_a_maze(sides, floors, @is_finished) { mended.changes.is_empty() }
+}
+
+// The row lists and shows just what was altered in the one that was drawn.
+pub spec fn MendedRow.reports(self, top: [Wall], drawn: Row) -> Bool {
+  lists_changes(@changes, drawn.sides, drawn.floors, @walls)
+    and shows_mended_row(@text.bytes, top, @number, drawn.sides, drawn.floors, @walls)
 }
 
 // Some perfect maze begins with the rows that were printed and then this one, and ends there just
