@@ -1,11 +1,9 @@
-"""Follows the README's advice on choosing a hold. hosts.sh builds the example caller, and passes
-its path."""
-import pathlib
+"""Follows the README's advice on choosing a hold."""
 import random
-import sys
 import unittest
 
-from bad_lines_test import from_file
+from helpers.caller import from_file
+from helpers.drawings import README
 
 # advised_hold has to do what this says.
 ADVICE = (
@@ -65,7 +63,7 @@ def favorites_lost(drawing, hold):
 
 class Advice(unittest.TestCase):
     def test_the_readme_gives_this_advice(self):
-        self.assertIn(ADVICE, " ".join(pathlib.Path("README.md").read_text().split()))
+        self.assertIn(ADVICE, " ".join(README.split()))
 
     def test_it_saves_an_arch_with_a_plain_wall_inside(self):
         hold = advised_hold({2, 3, 4}, last_row=5)
@@ -83,6 +81,3 @@ class Advice(unittest.TestCase):
             drawing, hold = draw_shape(dice)
             with self.subTest(drawing=drawing):
                 self.assertEqual(favorites_lost(drawing, hold), favorites_lost(drawing, 100))
-
-
-unittest.main(argv=sys.argv[:1])

@@ -1,50 +1,42 @@
-"""Runs the example caller and the README's programs on a disk that fills up. hosts.sh builds
-them, and passes their paths."""
-import pathlib
+"""Runs the example caller and the README's programs on a disk that fills up."""
 import resource
-import subprocess
-import sys
 import tempfile
 import unittest
 
-RECEIPT, *README = [[path] for path in sys.argv[1:]]
-HOLDING = RECEIPT + ["--hold", "2"]
-HEART = pathlib.Path("examples/heart.txt").read_bytes()
+from helpers.caller import README_PROGRAMS, RECEIPT, run
+from helpers.drawings import HEART
+
+CALLERS = [RECEIPT], [RECEIPT, "--hold", "2"]
 
 
 def run_with_room(program, stream, room):
-    """Sends "stdout" or "stderr" to a file that only has room for so many bytes."""
+    """Sends "stdout" or "stderr" to a file that only has room for so many bytes. Returns the
+    status, the paper if that went elsewhere, and what's in the file."""
     with tempfile.TemporaryFile() as file:
-        streams = {"stdout": subprocess.PIPE, "stderr": subprocess.PIPE, stream: file}
-
-        # Python ignores SIGXFSZ. The program does too unless it's restored, so its write just fails.
-        done = subprocess.run(
-            program, input=HEART, timeout=60, restore_signals=False, **streams,
+        # Python ignores SIGXFSZ. So does the program unless it's restored, so its write just fails.
+        code, paper, _ = run(
+            program, input=HEART, restore_signals=False, **{stream: file},
             preexec_fn=lambda: resource.setrlimit(resource.RLIMIT_FSIZE, (room, room)))
         file.seek(0)
-        setattr(done, stream, file.read())
-    return done
-
-
-def run(program):
-    return subprocess.run(program, input=HEART, capture_output=True, timeout=60, check=True)
+        return code, paper, file.read().decode()
 
 
 class FullDisk(unittest.TestCase):
+    def whole_output(self, program):
+        code, paper, said = run(program, input=HEART)
+        self.assertEqual(code, 0)
+        return {"stdout": paper, "stderr": said}
+
     def test_a_lost_list_of_changes_is_a_failure_but_the_maze_is_still_finished(self):
-        for program in RECEIPT, HOLDING:
-            done = run_with_room(program, "stderr", 0)
-            self.assertEqual((done.returncode, done.stdout), (1, run(program).stdout))
+        for program in CALLERS:
+            self.assertEqual(
+                run_with_room(program, "stderr", 0), (1, self.whole_output(program)["stdout"], ""))
 
     def test_a_caller_succeeds_just_if_all_of_its_output_was_written(self):
-        for program in RECEIPT, HOLDING, *README:
-            whole = run(program)
-            for stream, output in ("stdout", whole.stdout), ("stderr", whole.stderr):
+        for program in *CALLERS, *([path] for path in README_PROGRAMS):
+            for stream, output in self.whole_output(program).items():
                 with self.subTest(program=program, stream=stream):
                     for room in range(len(output) + 1):
-                        done = run_with_room(program, stream, room)
-                        self.assertEqual(getattr(done, stream), output[:room])
-                        self.assertEqual(done.returncode, 0 if room == len(output) else 1, room)
-
-
-unittest.main(argv=sys.argv[:1])
+                        code, _, written = run_with_room(program, stream, room)
+                        self.assertEqual(written, output[:room])
+                        self.assertEqual(code, 0 if room == len(output) else 1, room)

@@ -1,22 +1,15 @@
-"""Closes the example caller's terminal. hosts.sh builds it, and passes its path."""
+"""Closes the example caller's terminal."""
 import contextlib
 import fcntl
 import itertools
 import os
-import pathlib
 import signal
-import subprocess
-import sys
 import termios
 import unittest
 
-from bad_lines_test import (
-    CTRL_D, RECEIPT, SHORT_MAZE, from_file, open_pipe, open_terminal, scribbles, typed)
-from devices import wait_until_idle
-
-HEART = pathlib.Path("examples/heart.txt").read_text().splitlines(keepends=True)
-HOLDS = [], ["--hold", "2"], ["--hold", "100"]
-PIPE = subprocess.PIPE
+from helpers.caller import HOLDS, PIPE, from_file, outcome_of, start, typed
+from helpers.devices import CTRL_D, open_pipe, open_terminal, wait_until_idle
+from helpers.drawings import HEART, HEART_LINES, SHORT_MAZE, scribbles
 
 
 @contextlib.contextmanager
@@ -26,10 +19,8 @@ def start_at(terminal, arguments, **streams):
         fcntl.ioctl(terminal, termios.TIOCSCTTY, 0)
         signal.signal(signal.SIGHUP, signal.SIG_DFL)  # Even if the tests run under nohup.
 
-    streams = {"stdin": terminal, "stdout": PIPE, "stderr": terminal, **streams}
-    with subprocess.Popen(
-        [*RECEIPT, *arguments], **streams, text=True, start_new_session=True, preexec_fn=log_in,
-    ) as receipt:
+    streams = {"stdin": terminal, "stderr": terminal, **streams}
+    with start(*arguments, **streams, start_new_session=True, preexec_fn=log_in) as receipt:
         try:
             yield receipt
         finally:
@@ -48,15 +39,14 @@ def type_and_close(lines, *arguments, is_reading=True, **streams):
             receipt.send_signal(signal.SIGSTOP)
             os.waitpid(receipt.pid, os.WUNTRACED)
         keyboard.close()  # This also wakes a caller that's stopped.
-        paper, said = receipt.communicate(timeout=60)
-    return receipt.returncode, paper, said
+        return outcome_of(receipt)
 
 
 class Examples(unittest.TestCase):
     def test_closing_the_terminal_finishes_the_maze(self):
         for arguments in [], ["--hold", "5"], ["--hold", "100"]:
             with self.subTest(arguments=arguments):
-                _, paper, _ = from_file("".join(HEART), *arguments)
+                _, paper, _ = from_file(HEART, *arguments)
                 self.assertEqual(type_and_close(HEART, *arguments), (1, paper, None))
 
     def test_closing_the_terminal_is_no_failure_if_no_report_is_lost(self):
@@ -75,15 +65,14 @@ class Examples(unittest.TestCase):
                 receipt.send_signal(signal.SIGHUP)
                 wait_until_idle(receipt, terminal)
                 keyboard.write(("".join(lines[3:]) + CTRL_D).encode())
-                paper, said = receipt.communicate(timeout=60)
-            self.assertEqual((receipt.returncode, paper, said), (0, SHORT_MAZE, ""))
+                self.assertEqual(outcome_of(receipt), (0, SHORT_MAZE, ""))
 
     def test_half_a_row_is_left_out(self):
-        _, paper, _ = from_file("".join(HEART[:7]), "--hold", "5")
-        self.assertEqual(type_and_close(HEART[:8], "--hold", "5"), (1, paper, None))
+        _, paper, _ = from_file("".join(HEART_LINES[:7]), "--hold", "5")
+        self.assertEqual(type_and_close(HEART_LINES[:8], "--hold", "5"), (1, paper, None))
 
     def test_a_line_that_was_sent_without_its_newline_is_used(self):
-        drawing = "".join(HEART).rstrip()
+        drawing = HEART.rstrip()
         for is_reading in True, False:
             self.assertEqual(
                 type_and_close(drawing + CTRL_D, is_reading=is_reading, stderr=PIPE),
@@ -92,7 +81,8 @@ class Examples(unittest.TestCase):
 
 class AnyTime(unittest.TestCase):
     def test_closing_the_terminal_ends_any_drawing_as_ctrl_d_does(self):
-        drawings = ["".join(HEART[:count]) for count in range(len(HEART) + 1)] + [*scribbles(30)]
+        drawings = ["".join(HEART_LINES[:count]) for count in range(len(HEART_LINES) + 1)]
+        drawings += scribbles(30)
         for drawing, arguments, is_reading in itertools.product(drawings, HOLDS, [True, False]):
             with self.subTest(drawing=drawing, arguments=arguments, is_reading=is_reading):
                 self.assertEqual(
@@ -100,23 +90,18 @@ class AnyTime(unittest.TestCase):
                     typed(drawing, *arguments))
 
     def test_a_drawing_from_a_pipe_goes_on_to_its_end(self):
-        for arguments, count in itertools.product(HOLDS, range(len(HEART) + 1)):
+        for arguments, count in itertools.product(HOLDS, range(len(HEART_LINES) + 1)):
             with (
                 self.subTest(arguments=arguments, count=count),
                 open_terminal() as (keyboard, terminal),
                 open_pipe() as (drawer, pipe),
                 start_at(terminal, arguments, stdin=pipe) as receipt,
             ):
-                drawer.write("".join(HEART[:count]).encode())
+                drawer.write("".join(HEART_LINES[:count]).encode())
                 wait_until_idle(receipt, pipe)
                 keyboard.close()
-                drawer.write("".join(HEART[count:]).encode())
+                drawer.write("".join(HEART_LINES[count:]).encode())
                 drawer.close()
-                paper, _ = receipt.communicate(timeout=60)
 
                 # The last row's changes can't be listed.
-                self.assertEqual(
-                    (receipt.returncode, paper), (1, from_file("".join(HEART), *arguments)[1]))
-
-
-unittest.main(argv=sys.argv[:1])
+                self.assertEqual(outcome_of(receipt), (1, from_file(HEART, *arguments)[1], None))

@@ -1,42 +1,32 @@
-"""Runs the example caller, whose path is the first argument. hosts.sh builds it."""
-import pathlib
+"""Pipes drawings into the example caller, with no hold."""
 import select
-import subprocess
-import sys
 import unittest
 
-RECEIPT = sys.argv.pop(1)
-
-
-def run(drawing):
-    done = subprocess.run([RECEIPT], input=drawing, capture_output=True, text=True, timeout=60)
-    return done.returncode, done.stdout, done.stderr
+from helpers.caller import WRONG_WIDTH, outcome_of, piped, start
+from helpers.drawings import HEART, README
 
 
 class Receipt(unittest.TestCase):
     def test_the_readme_shows_what_is_printed(self):
-        code, paper, changes = run(pathlib.Path("examples/heart.txt").read_text())
+        code, paper, changes = piped(HEART)
         self.assertEqual((code, paper.count("\n"), changes.count("\n")), (0, 13, 7))
-        readme = pathlib.Path("README.md").read_text()
-        self.assertIn(f"```\n{paper}```", readme)
-        self.assertIn(f"```\n{changes}```", readme)
+        self.assertIn(f"```\n{paper}```", README)
+        self.assertIn(f"```\n{changes}```", README)
 
     def test_a_mended_maze_comes_through_untouched(self):
-        _, paper, _ = run(pathlib.Path("examples/heart.txt").read_text())
+        _, paper, _ = piped(HEART)
         maze = paper.replace("##", "--").replace("#", "|").replace(".", " ")
-        self.assertEqual(run(maze), (0, maze, ""))
-        self.assertEqual(run(paper), (0, maze, ""))
-        self.assertEqual(run(maze.replace("\n", "\r\n") + "\n\n"), (0, maze, ""))
+        self.assertEqual(piped(maze), (0, maze, ""))
+        self.assertEqual(piped(paper), (0, maze, ""))
+        self.assertEqual(piped(maze.replace("\n", "\r\n") + "\n\n"), (0, maze, ""))
 
     def test_a_row_prints_while_the_drawing_goes_on(self):
         first, last = b"+  +--+\n|     |\n+--+  +\n", b"|     |\n+**+**+\n"
-        pipe = subprocess.PIPE
-        with subprocess.Popen([RECEIPT], stdin=pipe, stdout=pipe, bufsize=0) as receipt:
+        with start() as receipt:
             receipt.stdin.write(first + last)
             self.assertTrue(select.select([receipt.stdout], [], [], 60)[0])
             self.assertEqual(receipt.stdout.read(100), first)
-            rest, _ = receipt.communicate(timeout=60)
-        self.assertEqual((receipt.returncode, rest), (0, last))
+            self.assertEqual(outcome_of(receipt), (0, last.decode(), ""))
 
     def test_a_bad_drawing_is_explained(self):
         for drawing, message in [
@@ -48,11 +38,11 @@ class Receipt(unittest.TestCase):
             ("+--+\n|     |\n+--+--+\n\n", "line 2: this row isn't as wide as the top edge"),
             ("+--+\n|  |\n+--+--+\n\n", "line 3: this row isn't as wide as the top edge"),
         ]:
-            self.assertEqual(run(drawing), (1, "", message + "\n"))
+            self.assertEqual(piped(drawing), (1, "", message + "\n"))
 
     def test_a_wall_that_is_out_of_place_is_not_dropped(self):
         self.assertEqual(
-            run("+--+--+\n|  |  |\n+  +  +\n|   | |\n+--+--+\n"),
+            piped("+--+--+\n|  |  |\n+  +  +\n|   | |\n+--+--+\n"),
             (1, "+--+--+\n|  .  |\n+  +  +\n",
              "row 1: opened the wall right of cell 1\n"
              "line 4: leave each cell blank, and draw its walls under a +\n"))
@@ -62,18 +52,18 @@ class Receipt(unittest.TestCase):
             ("+- +--+", "draw both halves of a floor alike"),
             ("+--+-*+", "draw both halves of a floor alike"),
         ]:
-            self.assertEqual(run(top + "\n|     |\n+--+--+\n"), (1, "", f"line 1: {message}\n"))
+            self.assertEqual(piped(top + "\n|     |\n+--+--+\n"), (1, "", f"line 1: {message}\n"))
 
     def test_no_character_of_a_drawing_is_ignored(self):
         lines = ["+  +--+**+", "|     *  |", "+  +  +  +", "|  |     |", "+**+--+  +"]
         meaning = {" ": " ", ".": " ", "|": "|", "-": "|", "#": "|", "*": "*"}
-        unaltered = run("\n".join(lines))
+        unaltered = piped("\n".join(lines))
         self.assertEqual(unaltered, (0, "\n".join(lines) + "\n", ""))
         for y, line in enumerate(lines):
             for x, drawn in enumerate(line):
                 for slip in " .|-#*+?\t\0é".replace(drawn, ""):
                     slipped = line[:x] + slip + line[x + 1:]
-                    outcome = run("\n".join(lines[:y] + [slipped] + lines[y + 1:]))
+                    outcome = piped("\n".join(lines[:y] + [slipped] + lines[y + 1:]))
                     is_side = y % 2 == 1 and x in (3, 6)
                     is_edge = y % 2 == 1 and x in (0, 9)
                     is_floor = y % 2 == 0 and x % 3 != 0
@@ -90,13 +80,10 @@ class Receipt(unittest.TestCase):
                             self.assertIn(mark, (meaning[slip], altered))
                         elif (y, x) == (0, 0) and slip.isspace():
                             # That leaves a good top edge, which is indented and narrower.
-                            self.assertEqual(
-                                outcome, (1, "", "line 2: this row isn't as wide as the top edge\n"))
+                            self.assertEqual(outcome, (1, "", f"line 2: {WRONG_WIDTH}\n"))
                         else:
                             # The drawing ends there, with the whole rows above it.
-                            _, paper, changes = run("\n".join(lines[:3])) if y >= 3 else (1, "", "")
+                            above = "\n".join(lines[:3])
+                            _, paper, changes = piped(above) if y >= 3 else (1, "", "")
                             self.assertEqual(outcome[:2], (1, paper))
                             self.assertRegex(outcome[2], f"^{changes}line {y + 1}: ")
-
-
-unittest.main()

@@ -1,21 +1,19 @@
-"""Gives the example caller the line `undo`. hosts.sh builds it and library_shell.c in dist/, and
-passes its path."""
+"""Gives the example caller the line `undo`."""
 import itertools
 import pathlib
 import random
 import subprocess
-import sys
 import unittest
 
-from bad_lines_test import (
-    NOT_CELLS, NOT_FLOORS, STOPS, from_file, has_one_route_between_any_two_cells, typed)
+from helpers.caller import NOT_CELLS, NOT_FLOORS, STOPS, from_file, typed
+from helpers.drawings import CUP, CUP_LINES, README
+from helpers.model import has_one_route_between_any_two_cells
 
 TOP, RIGHT, LEFT = "+  +--+\n", "|     |\n+--+  +\n", "|     |\n+  +--+\n"
 MAZE = TOP + RIGHT + LEFT + RIGHT + LEFT
 MISTAKE = "|  |  |\n+--+--+\n"
 # Favorites under this row could shut its left cell in, and then the row above would need a door.
 FORK = "|  *  |\n+  +  +\n"
-CUP = pathlib.Path("examples/cup.txt").read_text().splitlines(keepends=True)
 HOLD = "--hold", "2"
 REFUSED = "no row can be taken back"
 
@@ -32,7 +30,7 @@ class Examples(unittest.TestCase):
         self.assertEqual((code, said), (0, ""))
         columns = itertools.zip_longest(drawing.splitlines(), paper.splitlines(), fillvalue="")
         shown = "".join((" " * 6).join(lines).rstrip() + "\n" for lines in columns)
-        self.assertIn(f"as printed\n{shown}```", pathlib.Path("README.md").read_text())
+        self.assertIn(f"as printed\n{shown}```", README)
 
     def test_a_mistake_is_taken_back(self):
         for undo in "undo\n", " \tundo \r\n", "\nundo\n\n":
@@ -93,13 +91,13 @@ class Examples(unittest.TestCase):
         self.assertEqual(from_file(drawing + MISTAKE + "undo\n", "--hold", "1"), (0, drawing, ""))
 
     def test_a_row_stays_if_a_door_has_printed_for_it(self):
-        _, paper, door = from_file("".join(CUP), *HOLD)
+        _, paper, door = from_file(CUP, *HOLD)
         self.assertEqual(
-            typed(inserted("undo\n", 7, "".join(CUP)), *HOLD),
+            typed(inserted("undo\n", 7, CUP), *HOLD),
             (0, paper, f"{door}line 8: {REFUSED}\n"))
 
     def test_an_undo_can_cost_a_favorite(self):
-        code, _, said = from_file(inserted("".join(CUP[7:]) + "undo\n", 5, "".join(CUP)), *HOLD)
+        code, _, said = from_file(inserted("".join(CUP_LINES[7:]) + "undo\n", 5, CUP), *HOLD)
         self.assertEqual((code, said), (0, "row 3: opened the favorite wall below cell 2\n"))
 
     def test_a_long_maze_can_have_a_mistake_after_every_row(self):
@@ -227,6 +225,3 @@ class AnyInput(unittest.TestCase):
             steps += ["undo"] * dice.randint(0, hold)
             with self.subTest(width=width, hold=hold, steps=steps):
                 self.check(width, hold, steps, is_typed=True)
-
-
-unittest.main(argv=sys.argv[:1])

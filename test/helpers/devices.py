@@ -1,4 +1,4 @@
-"""Pseudo-terminals that stand in for the example caller's printer and terminal."""
+"""Pipes and pseudo-terminals that stand in for the example caller's input and printer."""
 import contextlib
 import os
 import pathlib
@@ -6,6 +6,26 @@ import select
 import termios
 import time
 import tty
+
+CTRL_D = "\x04"
+
+
+@contextlib.contextmanager
+def open_pipe():
+    reader, writer = os.pipe()
+    with open(writer, "wb", buffering=0) as drawer, open(reader) as pipe:
+        yield drawer, pipe
+
+
+@contextlib.contextmanager
+def open_terminal():
+    """Gives a keyboard, and the terminal that it types at."""
+    outside, inside = os.openpty()
+    with open(outside, "wb", buffering=0) as keyboard, open(inside) as terminal:
+        settings = termios.tcgetattr(terminal)
+        settings[3] &= ~termios.ECHO
+        termios.tcsetattr(terminal, termios.TCSANOW, settings)
+        yield keyboard, terminal
 
 
 def wait_until_idle(process, source):
