@@ -1,4 +1,4 @@
-import ./sketch { row }
+import ./tests/helpers/sketch { row }
 
 // Mends the first row of a maze, with the others in view.
 fn mended(rows: [Str], is_ended: Bool = false) -> Row {

@@ -1,4 +1,4 @@
-import ./sketch { line, row }
+import ./tests/helpers/sketch { line, row }
 import ./walls { Spot }
 
 test "a maze is mended and drawn a row at a time" {

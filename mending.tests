@@ -1,4 +1,4 @@
-import ./sketch { line, row }
+import ./tests/helpers/sketch { line, row }
 
 // Mends a row that's below a corridor with these floors.
 fn mended_below(floors: Str, drawn: Str, is_last: Bool = false) -> Row {

@@ -1,4 +1,4 @@
-import ./sketch { row }
+import ./tests/helpers/sketch { row }
 
 // The leftmost cell that each cell of the first row could reach.
 fn reach(rows: [Str], is_ended: Bool) -> List<Size> {

@@ -1,4 +1,4 @@
-import ./sketch { line, row }
+import ./tests/helpers/sketch { line, row }
 
 expect edge_text(line(".#*")) == "+  +--+**+\n"
 expect row_text(row("/#"), row("/#")) == "|  |\n+--+\n"

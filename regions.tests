@@ -1,4 +1,4 @@
-import ./sketch { line }
+import ./tests/helpers/sketch { line }
 
 fn corridor(width: Width) -> Regions {
   var regions = Regions.new(width)

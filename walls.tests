@@ -1,4 +1,4 @@
-import ./sketch { row }
+import ./tests/helpers/sketch { row }
 
 expect changes(row("#./*.#"), row("#./*.#")).is_empty()
 expect changes(row("/#"), row("/.")).size == 1

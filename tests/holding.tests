@@ -1,6 +1,6 @@
 // When held rows come back, what they're spared, what can be taken back, and what's refused.
 import ../mender { HoldingMender, MendedRow }
-import ../sketch { line, row }
+import ./helpers/sketch { line, row }
 import ../walls { Change, Place, Row, Spot, Wall }
 
 // A cup of favorites under a plain lid, and a deeper one.

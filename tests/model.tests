@@ -1,5 +1,4 @@
 // A slow, plain view of a whole maze, which shares no logic with the mender.
-import random
 import ../walls { Row, Wall }
 
 // The cells next to this one that it has a passage to. Cells are numbered row by row. The last
@@ -50,46 +49,6 @@ pub fn survey(maze: [Row]) -> Survey {
   Survey { pieces, sealed_pieces, loops: passage_ends / 2 - (seen.size - pieces) }
 }
 
-// Digs a maze with one route between any two cells, by a depth-first walk through random walls.
-pub fn dig(width: Size, height: Size, seed: Int) -> List<Row> {
-  var dice = random.new(seed)
-  var maze = List.filled_by(height, _ => row_of(width, _ => solid_wall(edit dice)))
-  var path: List<(Int, Int)> = [(dice.below(height), dice.below(width))]
-  var seen = Set.of(path)
-  while path.last() is some((y, x)) {
-    ways = [(y, x - 1), (y, x + 1), (y - 1, x), (y + 1, x)].filter(
-      way => 0 <= way.0 < height and 0 <= way.1 < width and not seen.has(way)
-    )
-    if ways.is_empty() {
-      _ = path.pop()
-      continue
-    }
-
-    (to_y, to_x) = ways[dice.below(ways.size)]
-    if to_y == y {
-      maze[y].sides[min(x, to_x)] = :open
-    } else {
-      maze[min(y, to_y)].floors[x] = :open
-    }
-
-    _ = seen.add((to_y, to_x))
-    path.push((to_y, to_x))
-  }
-
-  maze
-}
-
-fn solid_wall(edit dice: random.Rng) -> Wall {
-  if dice.below(3) == 0 { :favorite } else { :plain }
-}
-
-// Each drawing has its own mix of walls, so that some are nearly empty and some nearly solid.
-pub fn scribble(width: Size, height: Size, seed: Int) -> List<Row> {
-  var dice = random.new(seed)
-  bag = List.filled_by(7, _ => Wall.all[dice.below(3)])
-  List.filled_by(height, _ => row_of(width, _ => bag[dice.below(bag.size)]))
-}
-
 // Builds a row from its walls, which are numbered with the sides first.
 pub fn row_of(width: Size, wall: fn(Int) -> Wall) -> Row {
   sides = List.filled_by(width - 1, x => wall(x))
@@ -97,3 +56,53 @@ pub fn row_of(width: Size, wall: fn(Int) -> Wall) -> Row {
 }
 
 pub fn walls_of(row: Row) -> List<Wall> { row.sides + row.floors }
+
+// One change can only break one loop or join two pieces, so nobody could do with fewer, even if
+// they saw the whole drawing first.
+pub fn changes_needed(drawing: [Row]) -> Int {
+  found = survey(drawing)
+  found.loops + found.pieces - 1
+}
+
+pub fn favorites_opened(drawn: Row, printed: Row) -> Int {
+  drawn_walls = walls_of(drawn)
+  var count = 0
+  for at, wall in walls_of(printed) {
+    if wall == :open and drawn_walls[at] == :favorite { count += 1 }
+  }
+
+  count
+}
+
+// With every ordinary wall out of the way, each piece that's still cut off costs a favorite. If
+// more rows are to come, one that's all open serves as well as any.
+pub fn favorites_needed(printed: [Row], hand: [Row], is_ended: Bool, width: Size) -> Int {
+  var maze = copy printed
+  for drawn in hand {
+    walls = walls_of(drawn)
+    maze.push(row_of(width, at => if walls[at] == :favorite { Wall.favorite } else { Wall.open }))
+  }
+
+  if not is_ended { maze.push(row_of(width, _ => Wall.open)) }
+  survey(maze).pieces - 1
+}
+
+// The same, by trying every way to print the rows in hand. It's none if no way makes a maze.
+pub fn fewest_by_trial(printed: [Row], hand: [Row], is_ended: Bool, width: Size) -> Int? {
+  if not printed.is_empty() and survey(printed).loops > 0 { return none }
+  if hand.is_empty() {
+    found = survey(printed)
+    is_cut_off = if is_ended { found.pieces > 1 } else { found.sealed_pieces > 0 }
+    return if is_cut_off { none } else { 0 }
+  }
+
+  var costs = List<Int>()
+  for gaps in 0..1 << (2 * width - 1) {
+    other = row_of(width, at => if ((gaps >> at) & 1) == 1 { Wall.open } else { Wall.plain })
+    if fewest_by_trial(printed + [other], hand[1..], is_ended, width) is some(rest) {
+      costs.push(favorites_opened(hand[0], other) + rest)
+    }
+  }
+
+  costs.min()
+}

@@ -2,9 +2,10 @@
 import random
 import ../mender { HoldingMender, MendedRow }
 import ../walls { Row, Wall }
-import ./held_rules { favorites_needed, mend_held, tangle }
-import ./model { dig, row_of, scribble, survey }
-import ./rules { expect_mended, favorites_opened }
+import ./helpers/drawings { barrier, corridor, cup_under_lid, dig, every_drawing, scribble, tangle }
+import ./helpers/expectations { expect_mended }
+import ./helpers/play { mend_held }
+import ./model { changes_needed, favorites_needed, favorites_opened }
 
 type Narrow = Int where 1 <= it <= 6
 type ShortHold = Int where 0 <= it <= 6
@@ -83,16 +84,6 @@ fn Game.expect_finished(self) {
   expect_mended(@drawing, @paper)
 }
 
-fn changes_needed(drawing: [Row]) -> Int {
-  found = survey(drawing)
-  found.loops + found.pieces - 1
-}
-
-// The row that joins the most, and the one that joins the least.
-fn corridor(width: Size) -> Row { row_of(width, _ => Wall.open) }
-
-fn barrier(width: Size) -> Row { row_of(width, _ => Wall.favorite) }
-
 test "any run of rows and take-backs keeps the rules, and only a harmful one is refused" (
   width: Narrow,
   hold: ShortHold,
@@ -112,12 +103,9 @@ test "any run of rows and take-backs keeps the rules, and only a harmful one is 
 
 test "every drawing of six cells keeps the rules when all that can be is taken back" {
   hold = each(1, 2)
-  for code in 0..3.pow(9) {
+  for drawing in every_drawing(2, 3, varies_bottom: true) {
     var game = Game.new(2, hold)
-    for y in 0..3 {
-      game.push(row_of(2, at => Wall.all[code / 3.pow(3 * y + at) % 3]))
-    }
-
+    for drawn in drawing { game.push(drawn) }
     while game.take_back() {}
     game.finish(corridor(2))
   }
@@ -142,16 +130,11 @@ test "a maze is untouched by the mistakes that were taken back" (
 }
 
 test "the longest hold remembers a door that was printed for a row 100 below it" {
-  lid = Row { sides: [:open], floors: [:open, :plain] }
-  middle = Row { sides: [:favorite], floors: [:open, :open] }
-  bottom = Row { sides: [:favorite], floors: [:open, :favorite] }
+  cup = cup_under_lid(100)
   var game = Game.new(2, 100)
-  for drawn in [lid] + List.filled(99, middle) + [bottom] + List.filled(99, lid) {
-    game.push(drawn)
-  }
-
+  for drawn in cup + List.filled(99, cup[0]) { game.push(drawn) }
   while game.take_back() {}
-  expect game.held() == [bottom]
+  expect game.held() == cup[100..]
   game.stop()
 }
 

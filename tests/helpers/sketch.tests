@@ -1,5 +1,5 @@
 // A short way for tests to write walls: `.` is open, `#` is plain and `*` is a favorite.
-import ./walls { Row, Wall }
+import ../../walls { Row, Wall }
 
 pub fn line(sketch: Str) -> List<Wall> {
   sketch.bytes.map(mark => match mark {

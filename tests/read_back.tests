@@ -1,7 +1,7 @@
 // Reads the whole roll back as the child would, knowing nothing of how it was printed.
 import ../mender { MendedRow, Mender }
 import ../walls { Place, Wall }
-import ./model { scribble }
+import ./helpers/drawings { scribble }
 
 type Medium = Int where 1 <= it <= 14
 
