@@ -1,7 +1,8 @@
 // Reads the whole roll back as the child would, knowing nothing of how it was printed.
-import ../mender { MendedRow, Mender }
+import ../mender { MendedRow }
 import ../walls { Place, Wall }
 import ./helpers/drawings { scribble }
+import ./helpers/play { mend_all_under }
 
 type Medium = Int where 1 <= it <= 14
 
@@ -48,10 +49,7 @@ test "the roll reads back as the mended walls, with a mark at each change and no
 ) {
   page = scribble(width, height + 1, seed)
   top = page[0].floors
-  var mender = Mender.new(top), mended = List<MendedRow>()
-  for row in page[1..height] { mended.push(mender.push(row.sides, row.floors)) }
-  mended.push(mender.finish(page[height].sides, page[height].floors))
-
+  mended = mend_all_under(top, page[1..])
   roll = mended.map(row => row.text).join("")
   lines = roll.split('\n').list()
   expect lines.size == 2 * height + 2 and lines.last() == ""

@@ -3,7 +3,7 @@ import ../mender { Mender }
 import ../walls { Row, Wall }
 import ./helpers/drawings { dig, every_drawing, scribble }
 import ./helpers/expectations { expect_mended }
-import ./helpers/play { mend_all }
+import ./helpers/play { mend_all, top_edge }
 import ./model { favorites_opened, row_of, survey, walls_of }
 
 type Small = Int where 1 <= it <= 4
@@ -92,7 +92,7 @@ test "a drawing is always mended the same way, whatever else is going on" (
 ) {
   (drawing, other) = (scribble(width, height, seed), scribble(width, height, other_seed))
   alone = mend_all(drawing)
-  var mender = Mender.new(List.filled(width, Wall.plain)), neighbor = Mender.new(other[0].floors)
+  var mender = Mender.new(top_edge(width)), neighbor = Mender.new(other[0].floors)
   for y, row in drawing {
     _ = neighbor.push(other[y].sides, other[y].floors)
     expect mender.finish(row.floors, row.floors) fails :row_does_not_fit
