@@ -2,19 +2,20 @@
 // prints, because the rows below show that a favorite would have to go otherwise.
 part proofs/doors
 
-import ./ahead {
-  best_case, cleared, favorites_needed, is_within, lowered, may_follow, moved, opens_for_pieces,
-  pieces_in, pieces_under, squashed, stacked,
-}
-import ./fewest { favorites_opened, opened, opened_in_row, passages_of }
+import ./fewest { favorites_opened, opened, opened_in_row, passage_at, passages_of }
 import ./maze {
-  Drawing, across, down, has_gap, has_passage, is_floor_gap, is_rectangle, is_side_gap,
+  Cell, Drawing, Passage, across, down, has_gap, has_passage, is_floor_gap, is_rectangle,
+  is_side_gap,
 }
 import ./mending { has_added_sides, remembers }
 import ./outlook { Outlook, link }
-import ./pieces { ends_in_row }
+import ./proofs/ahead {
+  best_case, cleared, favorites_needed, is_within, lowered, may_follow, moved, opens_for_pieces,
+  pieces_in, pieces_under, squashed, stacked,
+}
+import ./proofs/pieces { ends_in_row }
+import ./proofs/routes { connects, region }
 import ./regions { Regions }
-import ./routes { Cell, Passage, connects, region }
 import ./walls { Row, Spot, Wall, fits, gaps, only_opens_or_closes }
 
 // Rows that only the proofs have.
@@ -231,7 +232,7 @@ fn open_if_door(
     :floor => row.floors[column] = :open
   }
 
-  spec door = passage_at(spot, above.size)
+  spec door = passage_at(above.size, spot.place, spot.column)
   proof one_more_link(
     old outlook,
     outlook,

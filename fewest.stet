@@ -4,12 +4,18 @@
 part proofs/fewest
 
 import ./maze {
-  Drawing, a_perfect_maze_has_no_loop, a_perfect_maze_joins_pieces, across, down, has_no_repeat,
-  has_passage, is_perfect, is_rectangle,
+  Cell, Drawing, Passage, a_perfect_maze_has_no_loop, a_perfect_maze_joins_pieces, across, down,
+  has_no_repeat, has_passage, is_perfect, is_rectangle,
 }
-import ./pieces
-import ./routes { Cell, Passage, region }
+import ./proofs/pieces
+import ./proofs/routes { region }
 import ./walls { Place, Row, Wall, gaps, only_opens_or_closes, only_opens_or_closes_sides }
+
+// The maze has a row for each of the drawing's, in which walls were only opened, or sides closed.
+pub spec fn is_mending_of(maze: [Row], drawing: [Row]) -> Bool {
+  maze.size == drawing.size
+    and every y, drawn in drawing { only_opens_or_closes(drawn.sides, drawn.floors, maze[y]) }
+}
 
 // No perfect maze of this size is closer to the drawing, even one by someone who saw all of it
 // first.

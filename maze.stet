@@ -2,9 +2,14 @@
 // definitions are only used by claims and proofs.
 part proofs/maze
 
-import ./pieces
-import ./routes { Cell, Passage, connects, follows, has_no_loop, route, runs_between }
+import ./proofs/pieces
+import ./proofs/routes { connects, follows, has_no_loop, route }
 import ./walls { Row, Wall }
+
+// Rows count down from the top, and columns from the left.
+pub spec data Cell { row: Int, column: Int }
+
+pub spec data Passage { from: Cell, to: Cell }
 
 pub spec fn is_perfect(maze: [Row]) -> Bool {
   every start: Cell {
@@ -40,6 +45,16 @@ pub spec fn is_route(maze: [Row], cells: [Cell], start: Cell, end: Cell) -> Bool
     has_passage(maze, Passage { from: cells[i - 1], to: cells[i] })
       or has_passage(maze, Passage { from: cells[i], to: cells[i - 1] })
   }
+}
+
+// The cells go from `start` to `end`, and none comes twice.
+pub spec fn runs_between(cells: [Cell], start: Cell, end: Cell) -> Bool {
+  cells.size > 0
+    and cells[0] == start
+    and cells[cells.size - 1] == end
+    and every j in 0..cells.size {
+      every i in 0..j { cells[i] != cells[j] }
+    }
 }
 
 pub spec fn has_cell(maze: [Row], cell: Cell) -> Bool {

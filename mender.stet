@@ -7,19 +7,19 @@ must only panic explicitly
 
 part holding, taking_back, proofs/holding, proofs/mender, proofs/taking_back
 
-import ./ahead { favorites_needed, may_follow, opens_for_pieces, pieces_in, pieces_under }
 import ./doors
 import ./fewest {
   alters_fewest, favorites_lost, is_mending_of, loses_fewest, opened_in_row, passages_of,
   spares_favorites, walls_opened,
 }
-import ./maze { Drawing, has_gap, is_perfect, is_rectangle, is_side_gap }
+import ./maze { Cell, Drawing, Passage, has_gap, is_perfect, is_rectangle, is_side_gap }
 import ./mending { remembers }
 import ./paper
-import ./pieces { ends_in_row, piece_ends }
+import ./proofs/ahead { favorites_needed, may_follow, opens_for_pieces, pieces_in, pieces_under }
+import ./proofs/pieces { ends_in_row, piece_ends }
+import ./proofs/routes { connects }
 import ./reading { shows_mended_row }
 import ./regions { Regions, Width, too_many_rows }
-import ./routes { Cell, Passage, connects }
 import ./walls { Change, Row, Wall, lists_changes, only_opens_or_closes }
 
 // Why a call was refused. A refused call changes nothing.

@@ -2,12 +2,14 @@
 part proofs/mending, proofs/sparing
 
 import random
-import ./ahead { cleared }
 import ./fewest { favorites_opened, just_favorites, opened_in_row, openings, passages_of }
-import ./maze { Drawing, across, down, has_gap, is_perfect, is_rectangle, is_side_gap }
-import ./pieces { ends_in_row, ends_piece }
+import ./maze {
+  Cell, Drawing, Passage, across, down, has_gap, is_perfect, is_rectangle, is_side_gap,
+}
+import ./proofs/ahead { cleared }
+import ./proofs/pieces { ends_in_row, ends_piece }
+import ./proofs/routes { connects }
 import ./regions { Regions, later_cells_are_alone }
-import ./routes { Cell, Passage, connects }
 import ./walls { Row, Spot, Wall, fits, lists_every_spot, only_opens_or_closes }
 
 // Returns the row as it should be printed, and adds its passages to `regions`. Each region is left

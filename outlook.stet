@@ -3,11 +3,11 @@
 part proofs/outlook
 
 import graph
-import ./ahead { best_case }
 import ./fewest { just_favorites }
-import ./maze { has_gap, is_floor_gap, is_rectangle, is_side_gap }
+import ./maze { Cell, Passage, has_gap, is_floor_gap, is_rectangle, is_side_gap }
+import ./proofs/ahead { best_case }
+import ./proofs/routes { connects, region }
 import ./regions { Width, columns_through }
-import ./routes { Cell, Passage, connects, region }
 import ./walls { Row, Wall }
 
 // Which cells of one row are connected, if no wall but a favorite is in the way below it.

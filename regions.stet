@@ -3,8 +3,8 @@
 part proofs/regions
 
 import graph
-import ./maze { across, down, is_floor_gap }
-import ./routes { Cell, Passage, connects, has_no_loop, region }
+import ./maze { Cell, Passage, across, down, is_floor_gap }
+import ./proofs/routes { connects, has_no_loop, region }
 import ./walls { Wall }
 
 // The most columns that a UnionFind can number.

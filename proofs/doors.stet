@@ -1,10 +1,6 @@
 // Why the outlook knows which walls are doors.
 part of doors
 
-spec fn passage_at(spot: Spot, row: Int) -> Passage {
-  if spot.place == :side { across(row, spot.column) } else { down(row, spot.column) }
-}
-
 // The regions know of just the gaps in the rows above, and this row's open sides.
 spec fn knows(regions: Regions, above: [Row], row: Row) -> Bool {
   regions.row == above.size
@@ -258,7 +254,7 @@ proof fn a_door_joins_pieces(
     after.gaps() == before.gaps() + 1
 
   spec y = above.size
-  spec door = passage_at(spot, y)
+  spec door = passage_at(y, spot.place, spot.column)
 
   require every passage: Passage {
     (is_side_gap(after.sides, y, passage) or is_floor_gap(after.floors, y, passage))
@@ -340,7 +336,7 @@ proof fn mending_makes_no_pieces(
 
 // The cells on either side of this wall are connected, if the rows below are as in `view`.
 spec fn is_bypassed(above: [Row], row: Row, view: [Row], spot: Spot) -> Bool {
-  passage = passage_at(spot, above.size)
+  passage = passage_at(above.size, spot.place, spot.column)
   connects(stacked(above, row, view), passage.from, passage.to)
 }
 
@@ -381,7 +377,7 @@ proof fn the_rest_needs_no_more(
         }
 
         prove walls.wall_at(row.sides, row.floors, spot) == :plain
-          and passage == passage_at(spot, above.size)
+          and passage == passage_at(above.size, spot.place, spot.column)
       }
     }
 

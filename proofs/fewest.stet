@@ -10,7 +10,8 @@ pub spec fn opened(before: [Wall], after: [Wall]) -> Int {
   range_list(0, after.size).count(column => is_opened(before, after, column))
 }
 
-spec fn passage_at(row: Int, place: Place, column: Int) -> Passage {
+// The passage that the wall at this place would make if it were open.
+pub spec fn passage_at(row: Int, place: Place, column: Int) -> Passage {
   if place == :side { across(row, column) } else { down(row, column) }
 }
 
@@ -117,11 +118,6 @@ pub spec fn opened_in_row(drawn: Row, printed: Row) -> Int {
 
 pub spec fn walls_opened(drawing: [Row], maze: [Row]) -> Int {
   range_list(0, min(drawing.size, maze.size)).sum(y => opened_in_row(drawing[y], maze[y]))
-}
-
-pub spec fn is_mending_of(maze: [Row], drawing: [Row]) -> Bool {
-  maze.size == drawing.size
-    and every y, drawn in drawing { only_opens_or_closes(drawn.sides, drawn.floors, maze[y]) }
 }
 
 pub proof fn one_more_row(drawing: [Row], maze: [Row], drawn: Row, printed: Row) {

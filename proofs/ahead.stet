@@ -1,13 +1,15 @@
 // What the proofs need in order to talk about rows that haven't printed yet. Nothing here is
 // compiled.
-import ./fewest {
+import ../fewest {
   completes, favorites_lost, just_favorites, loses_fewest, new_passages, opened_in_row, passages_of,
 }
-import ./maze { Drawing, has_gap, has_passage, is_floor_gap, is_rectangle, is_side_gap }
+import ../maze {
+  Cell, Drawing, Passage, has_gap, has_passage, is_floor_gap, is_rectangle, is_side_gap,
+}
+import ../regions { Width }
+import ../walls { Row, Wall }
 import ./pieces { piece_ends, pieces_from }
-import ./regions { Width }
-import ./routes { Cell, Passage, connects, region }
-import ./walls { Row, Wall }
+import ./routes { connects, region }
 
 // The row with every ordinary wall out of the way.
 pub spec fn cleared(row: Row) -> Row {

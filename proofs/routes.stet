@@ -1,10 +1,6 @@
 // Graph theory for the proofs: passages that never close a loop leave exactly one route between any
 // two cells of a region. Nothing here is compiled.
-
-// Rows count down from the top, and columns from the left.
-pub spec data Cell { row: Int, column: Int }
-
-pub spec data Passage { from: Cell, to: Cell }
+import ../maze { Cell, Passage, runs_between }
 
 pub spec fn links(passages: [Passage], a: Cell, b: Cell) -> Bool {
   passages.has(Passage { from: a, to: b }) or passages.has(Passage { from: b, to: a })
@@ -30,16 +26,6 @@ pub spec fn has_no_loop(passages: [Passage]) -> Bool {
   last = passages.last() else return true
   earlier = passages[..passages.size - 1]
   has_no_loop(earlier) and not connects(earlier, last.from, last.to)
-}
-
-// The cells go from `start` to `end`, and none comes twice.
-pub spec fn runs_between(cells: [Cell], start: Cell, end: Cell) -> Bool {
-  cells.size > 0
-    and cells[0] == start
-    and cells[cells.size - 1] == end
-    and every j in 0..cells.size {
-      every i in 0..j { cells[i] != cells[j] }
-    }
 }
 
 pub spec fn follows(passages: [Passage], cells: [Cell]) -> Bool {

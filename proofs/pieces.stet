@@ -1,6 +1,7 @@
 // More graph theory for the proofs: how many passages it takes to join a drawing's pieces. A piece
 // is a set of cells that can reach each other and no others. Nothing here is compiled.
-import ./routes { Cell, Passage, connects, has_no_loop, region }
+import ../maze { Cell, Passage }
+import ./routes { connects, has_no_loop, region }
 
 // Each of these cells is in a different piece.
 pub spec fn are_apart(passages: [Passage], cells: [Cell]) -> Bool {
