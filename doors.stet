@@ -10,9 +10,10 @@ import ./maze {
 import ./mending { has_added_sides, remembers }
 import ./outlook { Outlook, link }
 import ./proofs/ahead {
-  best_case, cleared, favorites_needed, is_within, lowered, may_follow, moved, opens_for_pieces,
-  pieces_in, pieces_under, squashed, stacked,
+  best_case, cleared, favorites_needed, is_within, lowered, may_follow, moved, pieces_in,
+  pieces_under, squashed, stacked,
 }
+import ./proofs/joining { doors_join_pieces, row_joins_pieces }
 import ./proofs/pieces { ends_in_row }
 import ./proofs/routes { connects, region }
 import ./regions { Regions }
@@ -45,14 +46,7 @@ pub fn mend_between(
   }
 
   // Each wall that's opened leaves one piece fewer, however the drawing goes on.
-  claim every rest: Drawing {
-    if may_follow(rest.rows, below, width, is_ended) {
-      opened_in_row(drawn, result)
-          + Int(rest.rows.is_empty())
-          + pieces_under(above, result, rest.rows)
-        <= pieces_in(above, [drawn] + rest.rows, width)
-    }
-  }
+  claim row_joins_pieces(above, drawn, result, below, is_ended)
 
   // The favorites that it opens are among those that the rows in hand have to lose.
   claim favorites_opened(drawn.sides, drawn.floors, result)
@@ -105,7 +99,10 @@ pub fn needs_its_openings(
   spec width = drawn.width()
   proved require regions.width() == width and printed.width() == width and remembers(regions, above)
   proved require is_rectangle(above, width) and is_rectangle(below, width)
-  claim if result { opens_for_pieces(above, drawn, printed, below) }
+  claim if result {
+    row_joins_pieces(above, drawn, printed, below, is_ended: false)
+  }
+
   claim if printed == drawn { result }
 
   if printed == drawn {
@@ -165,7 +162,7 @@ fn open_doors(
   claim every column in 0..row.width() { regions.has_gap(row.floors, column) }
   claim every rest: Drawing {
     if may_follow(rest.rows, below, row.width(), is_ended) {
-      joins_pieces(above, old row, row, rest.rows)
+      doors_join_pieces(above, old row, row, rest.rows)
     }
   } by {
     ahead.nothing_beats_the_best_case(rest.rows, below, regions.width(), is_ended)

@@ -33,7 +33,7 @@ pub type HoldingMender {
     and is_rectangle(@printed, @top.size)
   claim if not @is_all_printed() { remembers(@regions, @printed) }
   claim if not @is_all_printed() {
-    has_only_joined_pieces(@drawn, @printed, @top.size, @is_finished)
+    paper_joins_pieces(@drawn, @printed, @top.size, @is_finished)
   }
   claim if not @is_finished { recalls(@recent, @drawn, @printed, @top.size) }
   claim if not @is_finished { rests_on_rows_seen(@recent, @drawn, @printed) }
@@ -160,10 +160,10 @@ fn HoldingMender.release(edit self) -> MendedRow {
   printed = doors.mend_between(edit @regions, @printed, drawn, @held, @is_finished)
   if @is_finished and @held.is_empty() {
     proof last_row_makes_a_tree(@printed, printed, old @regions, @regions)
-    proof the_last_held_row_alters_fewest(@drawn, @printed, drawn, printed)
+    proof joining.the_last_row_alters_fewest(@drawn, @printed, printed)
   } else {
     @regions.descend(printed.floors)
-    proof joined_pieces_add_up(@drawn, @printed, drawn, @held, printed, @is_finished)
+    proof joining.joined_pieces_add_up(@drawn, @printed, printed, @is_finished)
   }
 
   @printed = proof_only(@printed + [printed])

@@ -5,7 +5,7 @@
 // be taken back.
 must only panic explicitly
 
-part holding, taking_back, proofs/holding, proofs/mender, proofs/taking_back
+part holding, taking_back, proofs/mender, proofs/taking_back
 
 import ./doors
 import ./fewest {
@@ -15,7 +15,8 @@ import ./fewest {
 import ./maze { Cell, Drawing, Passage, has_gap, is_perfect, is_rectangle, is_side_gap }
 import ./mending { remembers }
 import ./paper
-import ./proofs/ahead { favorites_needed, may_follow, opens_for_pieces, pieces_in, pieces_under }
+import ./proofs/ahead { favorites_needed }
+import ./proofs/joining { paper_joins_pieces, row_joins_pieces }
 import ./proofs/pieces { ends_in_row, piece_ends }
 import ./proofs/routes { connects }
 import ./reading { shows_mended_row }

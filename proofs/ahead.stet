@@ -1,7 +1,7 @@
 // What the proofs need in order to talk about rows that haven't printed yet. Nothing here is
 // compiled.
 import ../fewest {
-  completes, favorites_lost, just_favorites, loses_fewest, new_passages, opened_in_row, passages_of,
+  completes, favorites_lost, just_favorites, loses_fewest, new_passages, passages_of,
 }
 import ../maze {
   Cell, Drawing, Passage, has_gap, has_passage, is_floor_gap, is_rectangle, is_side_gap,
@@ -83,16 +83,6 @@ pub spec fn may_follow(rest: [Row], below: [Row], width: Int, is_ended: Bool) ->
   is_rectangle(rest, width)
     and below.is_prefix_of(rest)
     and if is_ended { rest.size == below.size } else { rest.size >= 1 }
-}
-
-// Each wall that was opened in the row leaves one piece fewer, whatever is drawn after `below`.
-pub spec fn opens_for_pieces(above: [Row], drawn: Row, printed: Row, below: [Row]) -> Bool {
-  every rest: Drawing {
-    if may_follow(rest.rows, below, drawn.width(), is_ended: false) {
-      opened_in_row(drawn, printed) + pieces_under(above, printed, rest.rows)
-        <= pieces_in(above, [drawn] + rest.rows, drawn.width())
-    }
-  }
 }
 
 // The rows connect nothing that `view` doesn't, whose last row stands for all that are under it.

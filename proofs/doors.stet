@@ -227,15 +227,11 @@ proof fn one_more_link(
   pieces.more_passages_connect_more(more, passages + [door])
 }
 
-// Each gap that the row has gained leaves one piece fewer, if `rest` is drawn below it.
-spec fn joins_pieces(above: [Row], before: Row, after: Row, rest: [Row]) -> Bool {
-  after.gaps() + pieces_under(above, after, rest)
-    <= before.gaps() + pieces_under(above, before, rest)
-}
-
 spec fn opens_only_doors(above: [Row], before: Row, after: Row, view: [Row]) -> Bool {
   every rest: Drawing {
-    if is_within(rest.rows, view, before.width()) { joins_pieces(above, before, after, rest.rows) }
+    if is_within(rest.rows, view, before.width()) {
+      doors_join_pieces(above, before, after, rest.rows)
+    }
   }
 }
 
@@ -266,7 +262,9 @@ proof fn a_door_joins_pieces(
   require not connects(stacked(above, before, view), door.from, door.to)
 
   claim every rest: Drawing {
-    if is_within(rest.rows, view, before.width()) { joins_pieces(above, before, after, rest.rows) }
+    if is_within(rest.rows, view, before.width()) {
+      doors_join_pieces(above, before, after, rest.rows)
+    }
   } by {
     (all, more) = (stacked(above, before, rest.rows), stacked(above, after, rest.rows))
     a = Cell { row: y + 1, column: exits[spot.column] }

@@ -25,7 +25,7 @@ spec fn reach(recent: [Printout], printed: Int, y: Int) -> Int {
 spec fn rests_on(drawn: [Row], printed: [Row], y: Int, height: Int) -> Bool {
   0 <= y < printed.size
     and y < height <= drawn.size
-    and opens_for_pieces(printed[..y], drawn[y], printed[y], drawn[y + 1..height])
+    and row_joins_pieces(printed[..y], drawn[y], printed[y], drawn[y + 1..height], is_ended: false)
 }
 
 spec fn rests_on_rows_seen(recent: [Printout], drawn: [Row], printed: [Row]) -> Bool {
@@ -53,7 +53,13 @@ proof fn one_more_printout(
   require recalls(recent, drawn, printed, width), rests_on_rows_seen(recent, drawn, printed)
   require printed.size + 1 + next.rows_seen == drawn.size, next.drawn == drawn[printed.size]
   require next.regions.width() == width, remembers(next.regions, printed)
-  require opens_for_pieces(printed, next.drawn, next.printed, drawn[printed.size + 1..])
+  require row_joins_pieces(
+    printed,
+    next.drawn,
+    next.printed,
+    drawn[printed.size + 1..],
+    is_ended: false,
+  )
 
   spec all = recent + [next]
   spec paper = printed + [next.printed]
@@ -74,7 +80,7 @@ proof fn the_newest_row_can_go(recent: [Printout], drawn: [Row], printed: [Row],
 
   spec left = drawn[..drawn.size - 1]
   claim rests_on_rows_seen(recent, left, printed)
-  claim has_only_joined_pieces(left, printed, width, is_ended: false)
+  claim paper_joins_pieces(left, printed, width, is_ended: false)
 
   resting_rows_add_up(left, printed, printed.size, width)
 }
@@ -82,12 +88,12 @@ proof fn the_newest_row_can_go(recent: [Printout], drawn: [Row], printed: [Row],
 proof fn resting_rows_add_up(drawn: [Row], printed: [Row], count: Int, width: Int) {
   require 0 <= count <= printed.size, is_rectangle(drawn, width), is_rectangle(printed, width)
   require every y in 0..printed.size { rests_on(drawn, printed, y, drawn.size) }
-  claim has_only_joined_pieces(drawn, printed[..count], width, is_ended: false)
+  claim paper_joins_pieces(drawn, printed[..count], width, is_ended: false)
   decreases count
 
   if count > 0 {
     y = count - 1
     resting_rows_add_up(drawn, printed, y, width)
-    joined_pieces_add_up(drawn, printed[..y], drawn[y], drawn[count..], printed[y], is_ended: false)
+    joining.joined_pieces_add_up(drawn, printed[..y], printed[y], is_ended: false)
   }
 }
