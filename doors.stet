@@ -56,34 +56,14 @@ pub fn mend_between(
   is_last = is_ended and below.is_empty()
   var row = mending.mend(edit regions, drawn, seed: regions.row, is_last: is_last)
   spec mended = row
-  prove every rest: Drawing {
-    if may_follow(rest.rows, below, width, is_ended) {
-      opened_in_row(drawn, row) + Int(is_last) + pieces_under(above, row, rest.rows)
-        <= pieces_in(above, [drawn] + rest.rows, width)
-    }
-  } by {
-    spec whole = Drawing { rows: above + [drawn] + rest.rows }
-    the_row_is_next(old regions, above, drawn, rest.rows)
-    prove mending.is_next_in_drawing(whole.rows, old regions, drawn, is_last)
-    mending_makes_no_pieces(regions, above, drawn, row, rest.rows)
-  }
-
-  spec view = best_case(below, regions.width(), is_ended)
-  prove favorites_opened(drawn.sides, drawn.floors, row) + Int(is_last)
-      <= ends_in_row(stacked(above, cleared(drawn), view), above.size, width).size by {
-    spec whole = Drawing { rows: above + [cleared(drawn)] + view }
-    the_row_is_next(old regions, above, cleared(drawn), view)
-    prove mending.is_next_in_drawing(whole.rows, old regions, cleared(drawn), is_last)
-  }
-
+  proof joining.a_mended_row_joins_pieces(old regions, regions, above, drawn, row, is_last)
   if not is_last {
     order = mending.scattered_spots(row.width(), regions.row)
     open_doors(edit regions, above, edit row, order, below, is_ended)
   }
 
-  proof doors_add_up(drawn.sides, mended.sides, row.sides)
-  proof doors_add_up(drawn.floors, mended.floors, row.floors)
-  proof the_rest_needs_no_more(above, drawn, row, below, regions.width(), is_ended)
+  proof doors_add_up(drawn, mended, row)
+  proof only_needed_favorites_go(old regions, above, drawn, row, below, is_ended)
   row
 }
 
@@ -113,24 +93,12 @@ pub fn needs_its_openings(
   // Here a plain wall below is in the way too, since opening it would be one more change.
   var row = mending.mend(edit regions, drawn, seed: regions.row, is_last: false)
   spec mended = row
-  prove every rest: Drawing {
-    if may_follow(rest.rows, below, width, is_ended: false) {
-      opened_in_row(drawn, row) + pieces_under(above, row, rest.rows)
-        <= pieces_in(above, [drawn] + rest.rows, width)
-    }
-  } by {
-    spec whole = Drawing { rows: above + [drawn] + rest.rows }
-    the_row_is_next(old regions, above, drawn, rest.rows)
-    prove mending.is_next_in_drawing(whole.rows, old regions, drawn, is_last: false)
-    mending_makes_no_pieces(regions, above, drawn, row, rest.rows)
-  }
-
+  proof joining.a_mended_row_joins_pieces(old regions, regions, above, drawn, row, is_last: false)
   openings = walls.spots(row.width()).filter(spot => printed.at(spot) == :open)
   hard = below.map(hardened)
   open_doors(edit regions, above, edit row, openings, hard, is_ended: false)
   proof hardening_keeps_the_gaps(below, hard, regions.width())
-  proof doors_add_up(drawn.sides, mended.sides, row.sides)
-  proof doors_add_up(drawn.floors, mended.floors, row.floors)
+  proof doors_add_up(drawn, mended, row)
   row == printed
 }
 

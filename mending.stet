@@ -39,25 +39,18 @@ pub fn mend(edit regions: Regions, drawn: Row, seed: Int, is_last: Bool) -> Row 
   }
 
   // Each wall is opened for a piece of the drawing that ends in this row, whatever is drawn below.
-  claim every drawing: Drawing {
-    if is_next_in_drawing(drawing.rows, old regions, drawn, is_last) {
-      opened_in_row(drawn, result) + Int(is_last)
-        <= ends_in_row(passages_of(drawing.rows), regions.row, drawn.width()).size
-    }
-  }
+  claim ends_pieces(old regions, drawn, is_last, opened_in_row(drawn, result) + Int(is_last))
 
   // Each favorite is opened for a piece that would end here even if no other wall were in the way.
-  claim every drawing: Drawing {
-    if is_next_in_drawing(drawing.rows, old regions, cleared(drawn), is_last) {
-      favorites_opened(drawn.sides, drawn.floors, result) + Int(is_last)
-        <= ends_in_row(passages_of(drawing.rows), regions.row, drawn.width()).size
-    }
-  }
+  claim ends_pieces(
+    old regions,
+    cleared(drawn),
+    is_last,
+    favorites_opened(drawn.sides, drawn.floors, result) + Int(is_last),
+  )
 
   // A passage is only closed if there's another way.
-  claim every column, side in drawn.sides {
-    if side == :open { regions.root(column) == regions.root(column + 1) }
-  }
+  claim connects_open_sides(regions, drawn)
 
   var row = copy drawn
   close_loops(edit regions, edit row)
@@ -185,6 +178,21 @@ pub spec fn has_added_sides(regions: Regions, start: Regions, row: Row) -> Bool 
       regions.passages.has(passage)
         == (start.passages.has(passage) or is_side_gap(row.sides, start.row, passage))
     }
+}
+
+pub spec fn connects_open_sides(regions: Regions, drawn: Row) -> Bool {
+  every column, side in drawn.sides {
+    if side == :open { regions.root(column) == regions.root(column + 1) }
+  }
+}
+
+// At least `count` pieces of the drawing end in this row, whatever is drawn below it.
+pub spec fn ends_pieces(regions: Regions, drawn: Row, is_last: Bool, count: Int) -> Bool {
+  every drawing: Drawing {
+    if is_next_in_drawing(drawing.rows, regions, drawn, is_last) {
+      count <= ends_in_row(passages_of(drawing.rows), regions.row, drawn.width()).size
+    }
+  }
 }
 
 // The regions connect whatever these rows do above `drawn`, and `is_last` is right.

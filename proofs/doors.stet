@@ -284,7 +284,19 @@ proof fn a_door_joins_pieces(
   }
 }
 
-proof fn doors_add_up(drawn: [Wall], mended: [Wall], after: [Wall]) {
+// Each door adds a gap, and none is a favorite.
+proof fn doors_add_up(drawn: Row, mended: Row, after: Row) {
+  require only_opens_or_closes(drawn.sides, drawn.floors, mended),
+    only_opens_plain_walls(mended, after)
+  claim opened_in_row(drawn, after) <= opened_in_row(drawn, mended) + after.gaps() - mended.gaps()
+  claim favorites_opened(drawn.sides, drawn.floors, after)
+    == favorites_opened(drawn.sides, drawn.floors, mended)
+
+  doors_add_up_in_a_line(drawn.sides, mended.sides, after.sides)
+  doors_add_up_in_a_line(drawn.floors, mended.floors, after.floors)
+}
+
+proof fn doors_add_up_in_a_line(drawn: [Wall], mended: [Wall], after: [Wall]) {
   require mended.size == drawn.size, only_opens_plain(mended, after)
   claim opened(drawn, after) <= opened(drawn, mended) + gaps(after) - gaps(mended)
   claim if every column, wall in drawn {
@@ -292,44 +304,6 @@ proof fn doors_add_up(drawn: [Wall], mended: [Wall], after: [Wall]) {
   } {
     fewest.favorites_opened_in(drawn, after) == fewest.favorites_opened_in(drawn, mended)
   }
-}
-
-proof fn the_row_is_next(regions: Regions, above: [Row], drawn: Row, rest: [Row]) {
-  require remembers(regions, above)
-  claim mending.is_next_in_drawing(above + [drawn] + rest, regions, drawn, rest.is_empty())
-
-  pieces.more_passages_connect_more([], regions.passages)
-}
-
-// The two ends of a passage that was closed are still connected.
-proof fn mending_makes_no_pieces(
-  regions: Regions,
-  above: [Row],
-  drawn: Row,
-  row: Row,
-  rest: [Row],
-) {
-  require knows(regions, above, row), only_opens_or_closes(drawn.sides, drawn.floors, row)
-  require every column, side in drawn.sides {
-    if side == :open { regions.root(column) == regions.root(column + 1) }
-  }
-
-  claim ends_in_row(passages_of(above + [drawn] + rest), above.size, row.width()).size
-      + pieces_under(above, row, rest)
-    <= pieces_in(above, [drawn] + rest, row.width())
-
-  (all, more) = (stacked(above, drawn, rest), stacked(above, row, rest))
-  prove above + ([drawn] + rest) == above + [drawn] + rest
-  pieces.more_passages_connect_more(regions.passages, more)
-  prove every passage in all { connects(more, passage.from, passage.to) }
-  pieces.joining_makes_no_pieces(
-    all,
-    more,
-    row.width(),
-    above.size + 1,
-    above.size + 1 + rest.size,
-    Cell { row: 0, column: 0 },
-  )
 }
 
 // The cells on either side of this wall are connected, if the rows below are as in `view`.
@@ -388,6 +362,31 @@ proof fn the_rest_needs_no_more(
       Cell { row: 0, column: 0 },
     )
   }
+}
+
+proof fn only_needed_favorites_go(
+  before: Regions,
+  above: [Row],
+  drawn: Row,
+  row: Row,
+  below: [Row],
+  is_ended: Bool,
+) {
+  spec width = before.width()
+  spec view = best_case(below, width, is_ended)
+  spec lost = favorites_opened(drawn.sides, drawn.floors, row)
+  spec count = lost + Int(view.is_empty())
+
+  require remembers(before, above),
+    mending.ends_pieces(before, cleared(drawn), view.is_empty(), count)
+  require only_opens_or_closes(drawn.sides, drawn.floors, row), row.width() == width
+  require view.is_empty() or only_favorites_divide(above, row, view)
+
+  claim lost + favorites_needed(above + [row], below, width, is_ended)
+    <= favorites_needed(above, [drawn] + below, width, is_ended)
+
+  joining.pieces_end_in_the_row(before, above, cleared(drawn), view, count)
+  the_rest_needs_no_more(above, drawn, row, below, width, is_ended)
 }
 
 proof fn an_unaltered_row_opens_nothing(above: [Row], row: Row, below: [Row]) {

@@ -1,9 +1,13 @@
 // Why no more walls are opened than have to be: each opening joins two pieces of the drawing, so it
 // leaves one piece fewer. That's said of the doors in a row, of a whole row, and of the paper.
-import ../fewest { alters_fewest, is_mending_of, opened_in_row, walls_opened }
-import ../maze { Drawing, is_perfect, is_rectangle }
-import ../walls { Row }
-import ./ahead { may_follow, pieces_in, pieces_under }
+import ../fewest { alters_fewest, is_mending_of, opened_in_row, passages_of, walls_opened }
+import ../maze { Cell, Drawing, is_perfect, is_rectangle }
+import ../mending { connects_open_sides, ends_pieces, has_added_sides, remembers }
+import ../regions { Regions }
+import ../walls { Row, only_opens_or_closes }
+import ./ahead { may_follow, pieces_in, pieces_under, stacked }
+import ./pieces { ends_in_row }
+import ./routes { connects }
 
 // Each gap that a row gains on the way from `before` to `after` joins two pieces, if just `rest` is
 // drawn below it.
@@ -52,6 +56,85 @@ spec fn may_become(drawn: [Row], whole: [Row], printed: Int, width: Int, is_ende
 spec fn opened_plus_pieces(whole: [Row], printed: [Row], width: Int) -> Int {
   if printed.size > whole.size { return 0 }
   walls_opened(whole[..printed.size], printed) + pieces_in(printed, whole[printed.size..], width)
+}
+
+// What `mending.mend` says of any drawing holds of this one.
+pub proof fn pieces_end_in_the_row(
+  regions: Regions,
+  above: [Row],
+  drawn: Row,
+  rest: [Row],
+  count: Int,
+) {
+  require remembers(regions, above), ends_pieces(regions, drawn, rest.is_empty(), count)
+  claim count <= ends_in_row(passages_of(above + [drawn] + rest), above.size, drawn.width()).size
+
+  whole = Drawing { rows: above + [drawn] + rest }
+  pieces.more_passages_connect_more([], regions.passages)
+  prove mending.is_next_in_drawing(whole.rows, regions, drawn, rest.is_empty())
+}
+
+// The two ends of a passage that was closed are still connected.
+proof fn mending_makes_no_pieces(
+  before: Regions,
+  regions: Regions,
+  above: [Row],
+  drawn: Row,
+  row: Row,
+  rest: [Row],
+) {
+  require remembers(before, above),
+    has_added_sides(regions, before, row),
+    row.width() == drawn.width()
+  require only_opens_or_closes(drawn.sides, drawn.floors, row)
+  require connects_open_sides(regions, drawn)
+
+  claim ends_in_row(passages_of(above + [drawn] + rest), above.size, row.width()).size
+      + pieces_under(above, row, rest)
+    <= pieces_in(above, [drawn] + rest, row.width())
+
+  (all, more) = (stacked(above, drawn, rest), stacked(above, row, rest))
+  prove above + ([drawn] + rest) == above + [drawn] + rest
+  pieces.more_passages_connect_more(regions.passages, more)
+  prove every passage in all { connects(more, passage.from, passage.to) }
+  pieces.joining_makes_no_pieces(
+    all,
+    more,
+    row.width(),
+    above.size + 1,
+    above.size + 1 + rest.size,
+    Cell { row: 0, column: 0 },
+  )
+}
+
+// This is about the row that `mending.mend` returned, and the regions before and after that call.
+pub proof fn a_mended_row_joins_pieces(
+  before: Regions,
+  regions: Regions,
+  above: [Row],
+  drawn: Row,
+  row: Row,
+  is_last: Bool,
+) {
+  spec count = opened_in_row(drawn, row) + Int(is_last)
+
+  require remembers(before, above),
+    has_added_sides(regions, before, row),
+    row.width() == drawn.width()
+  require only_opens_or_closes(drawn.sides, drawn.floors, row), connects_open_sides(regions, drawn)
+  require ends_pieces(before, drawn, is_last, count)
+
+  claim row_joins_pieces(above, drawn, row, [], is_ended: is_last)
+
+  prove every rest: Drawing {
+    if may_follow(rest.rows, [], drawn.width(), is_ended: is_last) {
+      count + pieces_under(above, row, rest.rows)
+        <= pieces_in(above, [drawn] + rest.rows, drawn.width())
+    }
+  } by {
+    pieces_end_in_the_row(before, above, drawn, rest.rows, count)
+    mending_makes_no_pieces(before, regions, above, drawn, row, rest.rows)
+  }
 }
 
 proof fn printing_adds_nothing(whole: [Row], above: [Row], printed: Row) {
