@@ -2,10 +2,9 @@
 // prints, because the rows below show that a favorite would have to go otherwise.
 part proofs/doors
 
-import ./fewest { favorites_opened, opened, opened_in_row, passage_at, passages_of }
+import ./fewest { favorites_opened, opened, opened_in_row, passage_at }
 import ./maze {
-  Cell, Drawing, Passage, across, down, has_gap, has_passage, is_floor_gap, is_rectangle,
-  is_side_gap,
+  Cell, Drawing, Passage, down, has_gap, has_passage, is_floor_gap, is_rectangle, is_side_gap,
 }
 import ./mending { has_added_sides, remembers }
 import ./outlook { Outlook, link }

@@ -3,7 +3,7 @@
 part proofs/maze
 
 import ./proofs/pieces
-import ./proofs/routes { connects, follows, has_no_loop, route }
+import ./proofs/routes { connects, has_no_loop, route }
 import ./walls { Row, Wall }
 
 // Rows count down from the top, and columns from the left.

@@ -8,16 +8,13 @@ must only panic explicitly
 part holding, taking_back, proofs/mender, proofs/taking_back
 
 import ./doors
-import ./fewest {
-  alters_fewest, favorites_lost, is_mending_of, loses_fewest, opened_in_row, passages_of,
-  spares_favorites, walls_opened,
-}
-import ./maze { Cell, Drawing, Passage, has_gap, is_perfect, is_rectangle, is_side_gap }
+import ./fewest { alters_fewest, favorites_lost, is_mending_of, loses_fewest, spares_favorites }
+import ./maze { Cell, Drawing, Passage, has_gap, is_perfect, is_rectangle }
 import ./mending { remembers }
 import ./paper
 import ./proofs/ahead { favorites_needed }
 import ./proofs/joining { paper_joins_pieces, row_joins_pieces }
-import ./proofs/pieces { ends_in_row, piece_ends }
+import ./proofs/pieces
 import ./proofs/routes { connects }
 import ./reading { shows_mended_row }
 import ./regions { Regions, Width, too_many_rows }
@@ -67,7 +64,8 @@ pub type Mender {
   claim @regions.width() == @top.size and every row in @printed { row.width() == @top.size }
   claim if not @is_finished { remembers(@regions, @printed) }
   claim if not @is_finished {
-    keeps_drawn_routes(@regions, @drawn) and has_opened_only_for_pieces(@drawn, @printed, @top.size)
+    keeps_drawn_routes(@regions, @drawn)
+      and paper_joins_pieces(@drawn, @printed, @top.size, is_ended: false)
   }
 
 // Starts a maze with this top edge, which has a wall for each column. Leave a gap for the way in.
@@ -131,16 +129,16 @@ fn Mender.add_row(edit self, sides: [Wall], floors: [Wall], is_last: Bool) -> Me
   }
 
   proof rivals_can_follow(@printed, above, is_last)
-  proof drawings_can_follow(@drawn, drawn, above, is_last)
+  proof joining.a_mended_row_joins_pieces(above, @regions, @printed, drawn, printed, is_last)
   if is_last {
     proof last_row_makes_a_tree(@printed, printed, above, @regions)
-    proof last_row_alters_fewest(@drawn, @printed, drawn, printed)
+    proof joining.the_last_row_alters_fewest(@drawn + [drawn], @printed, printed)
     @is_finished = true
   } else {
     spec mended = @regions
     @regions.descend(printed.floors)
     proof drawn_routes_go_on(@drawn, drawn, printed, above, mended, @regions)
-    proof openings_add_up(@drawn, @printed, drawn, printed)
+    proof joining.joined_pieces_add_up(@drawn + [drawn], @printed, printed, is_ended: false)
   }
 
   @drawn = proof_only(@drawn + [drawn])

@@ -1,7 +1,7 @@
 // The promises about a whole drawing, proved of the same calls that a C program makes. This isn't
 // part of the built library.
 import ./fewest { alters_fewest, is_mending_of, loses_fewest }
-import ./maze { Drawing, is_perfect, is_rectangle }
+import ./maze { is_perfect, is_rectangle }
 import ./mender { HoldingMender, Mender }
 import ./proofs/ahead
 import ./regions { Width }
