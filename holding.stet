@@ -171,7 +171,7 @@ fn HoldingMender.release(edit self) -> MendedRow {
   printout = Printout { regions: before, drawn, printed, rows_seen: @held.size }
   spec latest = printout
   @recent.push(printout)
-  if @recent[0].rows_seen < @recent.size { _ = @recent.remove(0) }
+  if can_forget_oldest(@recent) { _ = @recent.remove(0) }
   if not @is_finished {
     proof one_more_printout(old @recent, @recent, @drawn, old @printed, latest, @top.size)
   }

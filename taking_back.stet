@@ -28,14 +28,14 @@ export fn HoldingMender.take_back(edit self) fails Problem {
   if @held.is_empty() { fail :nothing_held }
 
   rows = @rows_above_newest()
-  for at, Printout { regions, drawn, printed, rows_seen } in @recent {
+  for at, Printout { regions, drawn, printed, .. } in @recent {
     invariant every y in 0..@printed.size - @recent.size + at {
       if reach(@recent, @printed.size, y) >= @drawn.size {
         rests_on(@drawn, @printed, y, @drawn.size - 1)
       }
     }
 
-    if at + rows_seen < rows.size { continue }
+    if not @saw_newest(at) { continue }
     if not doors.needs_its_openings(regions, @printed_above(at), drawn, printed, rows[at + 1..]) {
       fail :opened_for_row
     }
@@ -55,11 +55,14 @@ export fn HoldingMender.can_take_back_without_trace(self) -> Bool {
 
   if @is_finished or @held.is_empty() { return false }
 
-  // No rows to come could join more than an open end does, or less than a row of favorites.
   rows = @rows_above_newest()
   walled = rows + [wall_of_favorites(@regions.width())]
-  for at, printout in @recent {
-    if at + printout.rows_seen < rows.size { continue }
+  for at in 0..@recent.size {
+    if not @saw_newest(at) { continue }
+
+    // Three endings stand for all of them. No rows to come could join more than an open end does,
+    // or less than a row of favorites. Or no row may come at all, which can make this row the last,
+    // and then it has to have tied the maze together with its floors as drawn.
     is_settled = @reprints(at, rows[at + 1..], is_ended: false)
       and @reprints(at, walled[at + 1..], is_ended: false)
       and @reprints(at, rows[at + 1..], is_ended: true)
@@ -67,6 +70,24 @@ export fn HoldingMender.can_take_back_without_trace(self) -> Bool {
   }
 
   true
+}
+
+// Whether this recent row had the newest row's place in view. If not, that row had no part in how
+// it was mended. It may have seen an earlier row in that place, which has since been taken back.
+fn HoldingMender.saw_newest(self, at: Size) -> Bool {
+  proved require at < @recent.size
+
+  printed_below = @recent.size - 1 - at
+  @recent[at].rows_seen >= printed_below + @held.size
+}
+
+// Whether all the rows that the oldest of these saw have printed. Then none of them can be taken
+// back, so it never has to be looked at again.
+fn can_forget_oldest(recent: [Printout]) -> Bool {
+  proved require not recent.is_empty()
+
+  printed_below = recent.size - 1
+  recent[0].rows_seen <= printed_below
 }
 
 // Whether this recent row would print the same with these rows in view.
