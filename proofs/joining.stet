@@ -166,8 +166,6 @@ pub proof fn joined_pieces_add_up(drawing: [Row], above: [Row], printed: Row, is
       opened_plus_pieces(whole.rows, above + [printed], width) <= pieces_in([], whole.rows, width)
     }
   } by {
-    rest = Drawing { rows: whole.rows[above.size + 1..] }
-    prove may_follow(rest.rows, below, width, is_ended)
     printing_adds_nothing(whole.rows, above, printed)
   }
 }
