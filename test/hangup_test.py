@@ -8,7 +8,7 @@ import termios
 import unittest
 
 from helpers.caller import HOLDS, PIPE, from_file, outcome_of, start, typed
-from helpers.devices import CTRL_D, open_pipe, open_terminal, wait_until_idle
+from helpers.devices import CTRL_D, SerialPrinter, open_pipe, open_terminal, wait_until_idle
 from helpers.drawings import HEART, HEART_LINES, SHORT_MAZE, scribbles
 
 
@@ -31,15 +31,22 @@ def type_and_close(lines, *arguments, is_reading=True, **streams):
     """A read that's under way as the terminal closes fails, but a later one finds the end."""
     with (
         open_terminal() as (keyboard, terminal),
-        start_at(terminal, arguments, **streams) as receipt,
+        SerialPrinter() as printer,
+        start_at(terminal, arguments, stdout=printer.port, **streams) as receipt,
     ):
         keyboard.write("".join(lines).encode())
         wait_until_idle(receipt, terminal)
         if not is_reading:
             receipt.send_signal(signal.SIGSTOP)
             os.waitpid(receipt.pid, os.WUNTRACED)
+
+        # A closing terminal ends the read a moment before it starts to refuse reports. The printer
+        # waits until that's over, so the caller can't list its last changes in between.
+        printer.pause()
         keyboard.close()  # This also wakes a caller that's stopped.
-        return outcome_of(receipt)
+        printer.resume()
+        code, _, said = outcome_of(receipt)
+        return code, printer.collect(), said
 
 
 class Examples(unittest.TestCase):
