@@ -1,9 +1,9 @@
-"""Runs the example caller and the README's programs on a disk that fills up."""
+"""Runs the example caller and the two short programs on a disk that fills up."""
 import resource
 import tempfile
 import unittest
 
-from helpers.caller import README_PROGRAMS, RECEIPT, run
+from helpers.caller import RECEIPT, SHORT_PROGRAMS, run
 from helpers.drawings import HEART
 
 CALLERS = [RECEIPT], [RECEIPT, "--hold", "2"]
@@ -33,7 +33,7 @@ class FullDisk(unittest.TestCase):
                 run_with_room(program, "stderr", 0), (1, self.whole_output(program)["stdout"], ""))
 
     def test_a_caller_succeeds_just_if_all_of_its_output_was_written(self):
-        for program in *CALLERS, *([path] for path in README_PROGRAMS):
+        for program in *CALLERS, *([path] for path in SHORT_PROGRAMS):
             for stream, output in self.whole_output(program).items():
                 with self.subTest(program=program, stream=stream):
                     for room in range(len(output) + 1):

@@ -8,16 +8,14 @@ stet build --lib c mender.stet -o dist/c
 compile() { cc -O2 -Wall -Wextra -Werror -iquote dist/c "$1" dist/c/libmender.a -o "dist/$2"; }
 
 compile examples/receipt.c receipt
+compile examples/holding.c holding
 compile test/api_test.c api_test
 compile test/helpers/library_shell.c library_shell
 for name in flaky_printer scarce_memory; do
   cc -Wall -Wextra -Werror -shared -fPIC test/helpers/$name.c -o dist/$name.so -ldl
 done
-for n in 1 2; do
-  awk -v n=$n '/^```/ { inside = $0 == "```c" && ++seen == n; next } inside' README.md \
-    > dist/readme$n.c
-  compile dist/readme$n.c readme$n
-done
+awk '/^```/ { inside = $0 == "```c"; next } inside' README.md > dist/readme.c
+compile dist/readme.c readme
 
 dist/api_test
 

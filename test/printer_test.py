@@ -1,11 +1,11 @@
-"""Runs the example caller and the README's programs with a printer that fails."""
+"""Runs the example caller and the two short programs with a printer that fails."""
 import contextlib
 import itertools
 import re
 import unittest
 
 from helpers.caller import (
-    HOLDS, README_PROGRAMS, RECEIPT, from_file, outcome_of, preloading, run, start)
+    HOLDS, RECEIPT, SHORT_PROGRAMS, from_file, outcome_of, preloading, run, start)
 from helpers.devices import SerialPrinter, open_pipe, wait_until_idle
 from helpers.drawings import HEART, HEART_LINES
 
@@ -106,8 +106,8 @@ class AnyFailure(unittest.TestCase):
         cells, floors = "|" + "   " * 4999 + "  |\n", "+" + "--+" * 5000 + "\n"
         self.check_failing_once(floors + (cells + floors) * 2, stride=3001)
 
-    def test_the_readmes_programs_print_nothing_after_a_failure(self):
-        for program in README_PROGRAMS:
+    def test_the_short_programs_print_nothing_after_a_failure(self):
+        for program in SHORT_PROGRAMS:
             _, paper, _ = run([program], check=True)
             for room in range(len(paper) + 1):
                 with self.subTest(program=program, room=room):

@@ -7,7 +7,7 @@ import tempfile
 from helpers.devices import CTRL_D, open_terminal
 
 RECEIPT = "dist/receipt"
-README_PROGRAMS = "dist/readme1", "dist/readme2"
+SHORT_PROGRAMS = "dist/readme", "dist/holding"
 PIPE = subprocess.PIPE
 
 # No hold, a short one and the longest.
