@@ -131,6 +131,7 @@ proof fn no_rival_spares_more(
     <= spared.regions.sealed_count()
 
   fewest.favorites_are_what_is_left(drawn.sides, done.row.sides)
+
   // The same goes for the floors, though the prover could find that without help.
   fewest.favorites_are_what_is_left(drawn.floors, done.row.floors)
   fewest.each_opening_adds_a_gap(just_favorites(drawn.sides), spared.row.sides, done.row.sides)
